@@ -1,0 +1,154 @@
+// The planet's physics: its total, a push, and the boulders that fly off.
+import ./grid { Cell }
+import ./pile { Pile, Side }
+import ./spin { Band }
+
+// A stack holds this much further from the axis than a loose boulder does.
+pub const stack_grip = 1
+
+// What both sides' boulders weigh together when a game starts.
+pub const full_load = 24
+
+// A cell, and what's on it.
+pub data Patch { key cell: Cell, pile: Pile = :empty }
+
+pub data Push { from: Cell, to: Cell }
+
+// The patch's share of the total.
+pub fn Patch.share(self) -> Int { @pile.weight() * grid.distance(@cell) }
+
+pub fn Patch.flies_in(self, band: Band) -> Bool {
+  match @pile {
+    :empty => false
+    :loose(_) => grid.distance(@cell) > band.limit
+    :stack(_, _) => grid.distance(@cell) > band.limit + stack_grip
+  }
+}
+
+// The ice is a weight at distance 1. Each push boils one off, so that nobody can stall forever.
+pub type Planet { pub readonly patches: List<Patch>, pub readonly ice: Size }
+  claim @patches.size == grid.cell_count
+  claim every cell, patch in @patches { patch.cell == cell }
+  claim @patches.sum(patch => patch.pile.weight()) <= full_load
+
+// Takes a pile for each cell. It's none for any other number, or for more than a full load.
+pub fn Planet.of(piles: [Pile], ice: Size) -> Planet? {
+  if piles.size != grid.cell_count { return none }
+  patches = List.filled_by(grid.cell_count, cell => Patch { cell, pile: piles[cell] })
+  if patches.sum(patch => patch.pile.weight()) > full_load { return none }
+  Planet { patches, ice }
+}
+
+pub fn Planet.pile(self, cell: Cell) -> Pile { @patches[cell].pile }
+
+pub fn Planet.total(self) -> Int { @ice + @patches.sum(patch => patch.share()) }
+
+pub fn Planet.band(self) -> Band { spin.band_of(@total()) }
+
+pub fn Planet.aboard(self, side: Side) -> Int { @patches.sum(patch => patch.pile.count(side)) }
+
+pub spec fn Planet.is_at_rest(self) -> Bool {
+  every patch in @patches { not patch.flies_in(@band()) }
+}
+
+pub fn Planet.allows(self, side: Side, push: Push) -> Bool {
+  @pile(push.from).top()?.side == side
+    and grid.are_adjacent(push.from, push.to)
+    and not @pile(push.to).is_stack()
+}
+
+pub fn Planet.pushes(self, side: Side) -> List<Push> {
+  claim every push in result { @allows(side, push) }
+
+  var found = List<Push>()
+  for patch in @patches {
+    if patch.pile.top()?.side != side { continue }
+    for to in grid.neighbors[patch.cell] {
+      push = Push { from: patch.cell, to }
+      if @allows(side, push) { found.push(push) }
+    }
+  }
+
+  found
+}
+
+// The planet just after a push, before anything has flown off.
+pub fn Planet.pushed(self, side: Side, push: Push) -> Planet {
+  require @allows(side, push)
+
+  // One boulder moves, and every other stays where it was.
+  claim result.pile(push.from) == @pile(push.from).without_top()
+  claim result.pile(push.to).without_top() == @pile(push.to)
+  claim result.pile(push.to).top() == @pile(push.from).top()
+  claim every cell: Cell {
+    cell == push.from or cell == push.to or result.pile(cell) == @pile(cell)
+  }
+
+  claim result.aboard(:gold) == @aboard(:gold) and result.aboard(:teal) == @aboard(:teal)
+  claim result.ice == max(@ice - 1, 0)
+
+  // Apart from the ice, the total changes by the boulder's weight for each step out from the axis.
+  spec steps_out = grid.distance(push.to) - grid.distance(push.from)
+  claim if @pile(push.from).top() is some(moved) {
+    result.total() - result.ice == @total() - @ice + moved.weight * steps_out
+  }
+
+  boulder = @pile(push.from).top() else panic("an allowed push has a boulder")
+  var patches = @patches
+  patches[push.from].pile = @pile(push.from).without_top()
+  patches[push.to].pile = @pile(push.to).with_top(boulder)
+  Planet { patches, ice: max(@ice - 1, 0) }
+}
+
+// The piles that can't hold at the present spin.
+pub fn Planet.slipping(self) -> List<Patch> {
+  claim result.is_empty() == @is_at_rest()
+
+  band = @band()
+  @patches.filter(patch => patch.flies_in(band))
+}
+
+// The planet after one wave.
+pub fn Planet.shed(self) -> Planet {
+  // Every pile is judged by the spin as it was before any of them left.
+  claim every cell: Cell {
+    result.pile(cell) == if @patches[cell].flies_in(@band()) { :empty } else { @pile(cell) }
+  }
+
+  claim result.ice == @ice
+
+  band = @band()
+  patches = @patches.map(patch => {
+    if patch.flies_in(band) { Patch { cell: patch.cell } } else { patch }
+  })
+
+  Planet { patches, ice: @ice }
+}
+
+// One wave of boulders: the band that threw them, where they were, and what they left behind.
+pub data Wave { band: Band, flung: List<Patch>, after: Planet }
+
+// Each wave lowers the total, which may bring on a faster band and another wave. This follows them
+// to their end.
+pub fn Planet.waves(self) -> List<Wave> {
+  claim (result.last()?.after else self).is_at_rest()
+  claim every number, wave in result {
+    wave.follows(if number == 0 { self } else { result[number - 1].after })
+  }
+
+  var waves = List<Wave>(), planet = self
+  loop {
+    flung = planet.slipping()
+    if flung.is_empty() { return waves }
+    band = planet.band()
+    planet = planet.shed()
+    waves.push(Wave { band, flung, after: planet })
+  }
+}
+
+spec fn Wave.follows(self, before: Planet) -> Bool {
+  not before.is_at_rest()
+    and @band == before.band()
+    and @flung == before.slipping()
+    and @after == before.shed()
+}
