@@ -131,6 +131,7 @@ pub data Wave { band: Band, flung: List<Patch>, after: Planet }
 // Each wave lowers the total, which may bring on a faster band and another wave. This follows them
 // to their end.
 pub fn Planet.waves(self) -> List<Wave> {
+  claim terminates
   claim (result.last()?.after else self).is_at_rest()
   claim every number, wave in result {
     wave.follows(if number == 0 { self } else { result[number - 1].after })
@@ -138,6 +139,7 @@ pub fn Planet.waves(self) -> List<Wave> {
 
   var waves = List<Wave>(), planet = self
   loop {
+    decreases planet.patches.count(patch => patch.pile != :empty)
     flung = planet.slipping()
     if flung.is_empty() { return waves }
     band = planet.band()

@@ -1,5 +1,6 @@
 // Lets tests write a planet as text. "B3:g1 C2:t2g3" has a gold boulder of weight 1 on B3, and a
 // gold 3 on top of a teal 2 on C2. The poles are N and S.
+import ./game { Game, Turn }
 import ./grid { Cell }
 import ./pile { Boulder, Pile, Side }
 import ./planet { Patch, Planet, Push }
@@ -40,4 +41,12 @@ pub fn sketch(patches: [Patch]) -> Text {
 fn sketch_patch(patch: Patch) -> Text {
   letters = patch.pile.boulders().map(it => "{it.side.name.first_bytes(1)}{it.weight}")
   "{short_name(patch.cell)}:{letters.join("")}"
+}
+
+pub fn game_of(text: Str, ice: Size, first: Side = :gold) -> Game {
+  Game.of(planet_of(text, ice: ice), first) else panic("no game can start there")
+}
+
+pub fn turn_of(game: Game, push: Str) -> Turn {
+  game.turn(push_of(push)) else panic("that push isn't allowed")
 }

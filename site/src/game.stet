@@ -1,0 +1,83 @@
+// Taking turns, and winning.
+import ./pile { Side }
+import ./planet { Planet, Push, Wave }
+
+// A side is out as soon as it has fewer than this aboard.
+pub const fewest_aboard = 3
+
+pub type Standing = to_push(Side) | won(Side) | drawn
+
+pub type Game { pub readonly planet: Planet, pub readonly standing: Standing }
+  // Between turns nothing is over the limit, and nobody plays on against a side that's out.
+  claim @planet.is_at_rest()
+  claim (@standing is :to_push(_)) == (is_in(@planet, :gold) and is_in(@planet, :teal))
+
+// A push, the planet just after it, the waves that it set off, and the game that's left.
+pub data Turn { side: Side, push: Push, pushed: Planet, waves: List<Wave>, after: Game }
+
+fn is_in(planet: Planet, side: Side) -> Bool { planet.aboard(side) >= fewest_aboard }
+
+fn are_both_in(planet: Planet) -> Bool { is_in(planet, :gold) and is_in(planet, :teal) }
+
+// It's none if a boulder is already over the limit, or a side is already out.
+pub fn Game.of(planet: Planet, first: Side) -> Game? {
+  if not planet.slipping().is_empty() or not are_both_in(planet) { return none }
+  Game { planet, standing: :to_push(first) }
+}
+
+pub fn Game.mover(self) -> Side? {
+  if @standing is :to_push(side) { side } else { none }
+}
+
+pub fn Game.pushes(self) -> List<Push> {
+  if @mover() is some(side) { @planet.pushes(side) } else { [] }
+}
+
+// Follows a push to its end. It's none if the push isn't allowed.
+pub fn Game.turn(self, push: Push) -> Turn? {
+  claim (result is not none) == (@mover() is some(side) and @planet.allows(side, push))
+  claim if result is some(turn) {
+    turn.pushed == @planet.pushed(turn.side, push)
+      and turn.waves == turn.pushed.waves()
+      and turn.after.planet == (turn.waves.last()?.after else turn.pushed)
+  }
+
+  // A side wins only if it still had three aboard when the other didn't.
+  claim if result is some(turn) and turn.after.standing is :won(winner) {
+    any wave in turn.waves {
+      wave.after.aboard(winner) >= 3 and wave.after.aboard(winner.other()) < 3
+    }
+  }
+
+  side = try @mover()
+  if not @planet.allows(side, push) { return none }
+  pushed = @planet.pushed(side, push)
+  waves = pushed.waves()
+  planet = waves.last()?.after else pushed
+  standing = if are_both_in(planet) {
+    Standing.to_push(next_side(planet, side))
+  } else {
+    verdict(waves)
+  }
+
+  after = Game { planet, standing }
+  Turn { side, push, pushed, waves, after }
+}
+
+// A side that has no push misses its turn.
+fn next_side(planet: Planet, last: Side) -> Side {
+  if planet.pushes(last.other()).is_empty() { last } else { last.other() }
+}
+
+// The first wave that puts a side out decides, even if a later one takes the winner's boulders too.
+fn verdict(waves: [Wave]) -> Standing {
+  deciding =
+    waves.first_where(wave => not are_both_in(wave.after)) else panic("only a wave puts a side out")
+  match (is_in(deciding.after, :gold), is_in(deciding.after, :teal)) {
+    (true, _) => :won(:gold)
+    (_, true) => :won(:teal)
+    else => :drawn
+  }
+}
+
+pub fn Turn.losses(self, side: Side) -> Int { @pushed.aboard(side) - @after.planet.aboard(side) }
