@@ -140,6 +140,7 @@ pub fn Planet.waves(self) -> List<Wave> {
   var waves = List<Wave>(), planet = self
   loop {
     decreases planet.patches.count(patch => patch.pile != :empty)
+
     flung = planet.slipping()
     if flung.is_empty() { return waves }
     band = planet.band()

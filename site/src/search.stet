@@ -1,0 +1,87 @@
+// The page's own play: an alpha-beta search over whole turns. It sees a push only through
+// `Game.turn`, so it follows every wave to the end, and counts its own losses with the other
+// side's.
+import random
+import ./game { Game, Turn }
+import ./grid
+import ./pile { Side }
+import ./planet { Patch, Push }
+
+const win_score = 100_000
+const beyond_any_score = 1_000_000
+
+const boulder_score = 100
+
+// A boulder is worth this much less for each step from the axis, and this much more in a stack.
+const step_cost = 8
+const stack_bonus = 6
+
+// How much less a boulder is worth, for each step from the axis, if the other side has it pinned.
+const pin_cost = 5
+
+// The best push for the side to move, looking `depth` turns ahead. The seed chooses among equals.
+pub fn best_push(game: Game, depth: Int, seed: Int) -> Push? {
+  var rng = random.new(seed)
+  var pushes = game.pushes()
+  rng.shuffle(edit pushes)
+  var best: Push? = none, best_score = -beyond_any_score
+  for turn in promising_first(game, pushes) {
+    score = score_turn(turn, depth - 1, best_score, beyond_any_score)
+    if score > best_score { (best, best_score) = (turn.push, score) }
+  }
+
+  best
+}
+
+// What a turn is worth to the side that takes it, with `depth` more turns of best play. The answer
+// is exact only between `low` and `high`.
+fn score_turn(turn: Turn, depth: Int, low: Int, high: Int) -> Int {
+  next = turn.after.mover()
+  if depth <= 0 or next is none { return appraise(turn.after, turn.side) }
+  if next == turn.side { return score_game(turn.after, depth, low, high) }
+  -score_game(turn.after, depth, -high, -low)
+}
+
+fn score_game(game: Game, depth: Int, low: Int, high: Int) -> Int {
+  var best = low
+  for turn in promising_first(game, game.pushes()) {
+    best = max(best, score_turn(turn, depth - 1, best, high))
+    if best >= high { break }
+  }
+
+  best
+}
+
+// Trying good turns first lets the search skip more of the bad ones.
+fn promising_first(game: Game, pushes: [Push]) -> List<Turn> {
+  var turns = pushes.filter_map(push => game.turn(push))
+  turns.sort_by(turn => -appraise(turn.after, turn.side))
+  turns
+}
+
+// More ice means an earlier end, so the search hurries to a win and puts off a loss.
+fn appraise(game: Game, side: Side) -> Int {
+  match game.standing {
+    :won(winner) => sign(winner, side) * (win_score + game.planet.ice)
+    :drawn => 0
+    :to_push(_) => game.planet.patches.sum(patch => appraise_patch(patch, side))
+  }
+}
+
+fn appraise_patch(patch: Patch, side: Side) -> Int {
+  distance = grid.distance(patch.cell)
+  loose = boulder_score - step_cost * distance
+  match patch.pile {
+    :empty => 0
+    :loose(boulder) => sign(boulder.side, side) * loose
+    :stack(under, over) => {
+      stacked = loose + stack_bonus
+      pinned = if under.side == over.side { 0 } else { pin_cost * distance }
+      sign(over.side, side) * stacked + sign(under.side, side) * (stacked - pinned)
+    }
+  }
+}
+
+fn sign(owner: Side, side: Side) -> Int {
+  if owner == side { 1 } else { -1 }
+}
