@@ -25,6 +25,22 @@ pub fn Patch.flies_in(self, band: Band) -> Bool {
   }
 }
 
+// What a cell can hold in a band.
+pub type Footing = firm | stacks_only | lost
+
+pub fn footing(cell: Cell, band: Band) -> Footing {
+  claim every pile: Pile {
+    Patch { cell, pile }.flies_in(band) == match result {
+      :firm => false
+      :stacks_only => pile is :loose(_)
+      :lost => pile != :empty
+    }
+  }
+
+  excess = grid.distance(cell) - band.limit
+  if excess <= 0 { :firm } else if excess <= stack_grip { :stacks_only } else { :lost }
+}
+
 // The ice is a weight at distance 1. Each push boils one off, so that nobody can stall forever.
 pub type Planet { pub readonly patches: List<Patch>, pub readonly ice: Size }
   claim @patches.size == grid.cell_count

@@ -1,0 +1,11 @@
+import test_tabs { css, open_tab, wait }
+
+with test_tabs
+
+test "the planet is painted in the middle of the canvas" {
+  tab = open_tab("/")
+  wait(200ms)
+  box = tab.bounding_box(css("canvas"))
+  expect tab.color_at(css("canvas"), box.width / 2.0, box.height / 2.0).a == 255
+  expect tab.color_at(css("canvas"), box.width / 2.0, 3.0).a < 255
+}
