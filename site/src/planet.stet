@@ -124,6 +124,11 @@ pub fn Planet.slipping(self) -> List<Patch> {
   @patches.filter(patch => patch.flies_in(band))
 }
 
+// Whether what's on a cell would fly off if the spin rose by one band.
+pub fn Planet.is_at_risk(self, cell: Cell) -> Bool {
+  @patches[cell].flies_in(@band().faster() else @band())
+}
+
 // The planet after one wave.
 pub fn Planet.shed(self) -> Planet {
   // Every pile is judged by the spin as it was before any of them left.

@@ -1,5 +1,6 @@
 // The canvas on which the planet spins.
 import browser
+import ./picture/boulders
 import ./picture/ground
 import ./picture/drawing { Pen }
 import ./picture/scene { Scene }
@@ -40,8 +41,11 @@ fn paint(pen: Pen, width: F64, height: F64) {
   globe = @scene.globe(width, height)
   sky.paint_stars(pen, globe, @scene.orbit)
   sky.paint_ring(pen, globe, @scene.ring_angle(), false)
+  sprites = @scene.sprites(globe, shown)
+  for sprite in sprites.filter(it => not it.is_near) { boulders.paint(pen, sprite) }
   ground.paint(pen, globe, shown)
   sky.paint_ring(pen, globe, @scene.ring_angle(), true)
+  for sprite in sprites.filter(it => it.is_near) { boulders.paint(pen, sprite) }
 }
 
 pub view Stage() {

@@ -81,6 +81,11 @@ fn Globe.to_ball(self, seen: Vector) -> Vector {
 // The place in the middle of the half that can be seen.
 pub fn Globe.front(self) -> Vector { @to_ball(Vector { z: 1.0 }).unit() }
 
+// Whether a point in space is on the viewer's side of the horizon.
+pub fn Globe.is_near(self, point: Vector) -> Bool {
+  @to_ball(point.turned(@turn).tilted(@tilt)).dot(@front()) > 0.0
+}
+
 pub fn Globe.outline(self) -> List<Spot> {
   circle(@front(), pi / 2.0, 96).map(ground => @spot(ground))
 }

@@ -4,9 +4,8 @@ import math { tau }
 import random
 import ./globe { Globe, Spot }
 import ./drawing { Pen, dot }
+import ./rock { ring_radius }
 import ./vector { direction }
-
-pub const ring_radius = 1.92
 
 const stars = scatter(1, 150)
 const dust = scatter(2, 420)

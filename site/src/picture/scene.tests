@@ -1,0 +1,34 @@
+fn run(edit scene: Scene, planet: Planet) {
+  for _ in 0..100 { scene.advance(0.1, planet) }
+}
+
+// The same boulders with so little ice that some fly off.
+fn thawed(planet: Planet) -> Planet {
+  Planet.of(planet.patches.map(patch => patch.pile), 80)?.shed()
+    else panic("the piles are the same")
+}
+
+test "boulders come to rest on their cells, or in the ring, and come back for a new game" (
+  seed: Int,
+) {
+  first = opening.deal(seed, :gold).planet
+  var scene = Scene {}
+  for (planet, flung) in [(first, 0), (thawed(first), 2), (opening.deal(7, :gold).planet, 0)] {
+    run(edit scene, planet)
+    expect scene.rocks.count(rock => rock.place is :flying(_, _)) == flung
+    for rock in scene.rocks {
+      if rock.place is :aboard(cell, ground, _) {
+        expect planet.pile(cell).top() == rock.boulder and ground.dot(middle(cell)) > 0.999
+      } else {
+        expect rock.point(scene.globe(800.0, 500.0), 0.0).length() > 1.9
+      }
+    }
+  }
+}
+
+test "a faster band turns faster and stretches further" {
+  var slow = Scene {}, fast = Scene {}
+  run(edit slow, opening.deal(1, :gold).planet)
+  run(edit fast, thawed(opening.deal(1, :gold).planet))
+  expect fast.spun > slow.spun > 0.0 and fast.stretch > slow.stretch
+}
