@@ -2,9 +2,71 @@
 
 @palette { color: #a99cff }
 
-body {
-  background: radial-gradient(ellipse at 32% 42%, #1d1848, #0a0920 62%) fixed #0a0920;
+:root {
+  --font-heading: "Iowan Old Style", Palatino, Georgia, serif;
+  --panel: #17143299;
+  --line: #b9adff2b;
+  --dim: #c3bce0;
+  --alarm: #ff8fa6;
+  background: #0a0920;
 }
 
-.sky { position: relative; height: 80dvh }
+main {
+  display: grid;
+  grid-template:
+    "header header" auto
+    "scores aside" auto
+    "sky aside" minmax(300px, 1fr)
+    "gauge aside" auto
+    / minmax(0, 1fr) clamp(350px, 33vw, 580px);
+  gap: 0.6rem 1.75rem;
+  min-height: 100dvh;
+  padding: 0.9rem 1.5rem 1.1rem;
+  background: radial-gradient(ellipse at 33% 46%, #221b54, #0a0920 62%);
+}
+
+main > header { grid-area: header; display: flex; flex-wrap: wrap; align-items: center; justify-content: space-between; gap: 0.3rem 1rem }
+h1 { font-size: 1.55rem; font-weight: 600; color: #f3ecd9 }
+aside { grid-area: aside; display: flex; flex-direction: column; gap: 0.6rem }
+
+.sky { grid-area: sky; position: relative }
 .sky canvas { position: absolute; inset: 0; width: 100%; height: 100% }
+
+/* The map and its key share these. */
+.gold { --side: #fbbd37; --shape: polygon(50% 0, 80% 9%, 98% 35%, 97% 66%, 79% 91%, 50% 100%, 20% 90%, 2% 65%, 4% 34%, 21% 10%) }
+.teal { --side: #50e2d9; --shape: polygon(50% 0, 100% 38%, 82% 97%, 18% 97%, 0 38%) }
+.stacks_only { --ground: #6b3f66 }
+.lost { --ground: repeating-linear-gradient(135deg, #5c1730 0 6px, #471228 6px 12px) }
+
+.stone {
+  display: inline-grid;
+  place-content: center;
+  width: calc(1.65em + var(--weight, 1) * 0.35em);
+  aspect-ratio: 1;
+  clip-path: var(--shape);
+  background: linear-gradient(135deg, #fff9, #fff0 45%, #0000 55%, #0007) var(--side);
+  color: #1a1433;
+  font-weight: 700;
+  line-height: 1;
+}
+
+.risk {
+  display: inline-block;
+  width: 14px;
+  border-radius: 50%;
+  background: var(--alarm);
+  color: #3a0615;
+  font: 800 10px/14px var(--font-sans);
+  text-align: center;
+}
+
+@media (max-width: 900px) {
+  main {
+    grid-template: "header" "scores" "sky" min(62vw, 46dvh) "gauge" "aside" 1fr / minmax(0, 1fr);
+    gap: 0.4rem;
+    padding: 0.6rem 0.7rem 1rem;
+    background: radial-gradient(circle at 50% 300px, #221b54, #0a0920 420px);
+  }
+
+  h1 { font-size: 1.15rem }
+}

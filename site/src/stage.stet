@@ -5,9 +5,7 @@ import ./picture/ground
 import ./picture/drawing { Pen }
 import ./picture/scene { Scene }
 import ./picture/sky
-import ./opening
-
-const shown = opening.deal(1, :gold).planet
+import ./play
 
 var scene = Scene {}
 
@@ -18,7 +16,7 @@ fn animate(canvas: HTMLCanvasElement) {
     now = await Window.next_frame()
 
     // A hidden tab gets no frames, so a long gap counts as a short one.
-    @scene.advance(min(now - last_frame, 250.0) / 1000.0, shown)
+    @scene.advance(min(now - last_frame, 250.0) / 1000.0, play.planet)
     last_frame = now
     clear(canvas, pen)
     paint(pen, F64(canvas.client_width), F64(canvas.client_height))
@@ -41,9 +39,9 @@ fn paint(pen: Pen, width: F64, height: F64) {
   globe = @scene.globe(width, height)
   sky.paint_stars(pen, globe, @scene.orbit)
   sky.paint_ring(pen, globe, @scene.ring_angle(), false)
-  sprites = @scene.sprites(globe, shown)
+  sprites = @scene.sprites(globe, play.planet)
   for sprite in sprites.filter(it => not it.is_near) { boulders.paint(pen, sprite) }
-  ground.paint(pen, globe, shown)
+  ground.paint(pen, globe, play.planet)
   sky.paint_ring(pen, globe, @scene.ring_angle(), true)
   for sprite in sprites.filter(it => it.is_near) { boulders.paint(pen, sprite) }
 }

@@ -1,0 +1,74 @@
+import test_tabs { css, open_tab, wait }
+import ./visits { headline, make_pushes, open_game, open_saved, scores, square, start_push }
+
+with test_tabs
+
+test "a boulder is picked, pushed and stacked" {
+  tab = open_game()
+  expect headline(tab) == "Gold to push"
+  expect tab.texts(css(".chart .gold")) == ["3", "2", "2", "1", "1", "1", "2"]
+  expect tab.name_of(square("E3")) == "E3, distance 6, gold 1, at risk"
+  make_pushes(tab, "A2-B2")
+  expect tab.name_of(square("A2")) == "A2, distance 3, empty"
+  expect tab.name_of(square("B2")) == "B2, distance 4, gold 3 on teal 2"
+  expect headline(tab) == "Teal to push"
+  tab.click(square("B2"))
+  expect tab.count(css(".target")) == 0
+}
+
+test "stray clicks push nothing" {
+  tab = open_game()
+  for clicks in ["B2-B1", "A2-A2", "A2-N"] {
+    start_push(tab, clicks)
+    expect tab.count(css(".target")) == 0 and headline(tab) == "Gold to push"
+  }
+
+  tab.click(square("A2"))
+  expect tab.count(css(".target")) == 4
+  tab.press("escape")
+  expect tab.count(css(".target")) == 0
+}
+
+test "a wave is shown after its push, and nobody can move until it's over" {
+  tab = open_game(pushes: "E3-E2")
+  start_push(tab, "D4-D5")
+  expect headline(tab) == "The egg spins up…" and scores(tab) == "Gold 7 aboard, Teal 7 aboard"
+  start_push(tab, "A2-A1")
+  wait(1100ms)
+  expect headline(tab) == "Turning! The spin flings off 1 teal"
+  wait(1s)
+  expect headline(tab) == "Gold to push" and scores(tab) == "Gold 7 aboard, Teal 6 aboard"
+  expect tab.texts(css(".chart .stacks_only")) == ["6", "6"]
+}
+
+test "the keyboard crosses the map's edge and a pole, and pushes" {
+  tab = open_game()
+  tab.focus(square("A3"))
+  for key in ["left", "enter", "up", "up", "up", "up", "down", "down", "enter"] { tab.press(key) }
+  expect tab.name_of(square("F2")) == "F2, distance 3, gold 1"
+}
+
+test "a reload in the middle of a wave loses nothing" {
+  tab = open_game(pushes: "E3-E2")
+  start_push(tab, "D4-D5")
+  tab.reload()
+  expect headline(tab) == "Gold to push" and scores(tab) == "Gold 7 aboard, Teal 6 aboard"
+}
+
+test "a second tab follows the same game" {
+  tab = open_game()
+  other = open_tab("/")
+  other.click(square("C2"))
+  make_pushes(tab, "A2-A1")
+  expect headline(other) == "Teal to push" and other.count(css(".target")) == 0
+}
+
+test "a saved game is kept up to its first impossible push" {
+  tab = open_game(pushes: "A2-A1 A1-N D4-D5")
+  expect headline(tab) == "Teal to push"
+}
+
+test "a save that can't be read gives a new game" {
+  tab = open_saved(`{"pushes": [{"from": 99, "to": 1}]}`)
+  expect tab.count(css(".chart .stone")) == 14
+}

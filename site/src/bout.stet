@@ -1,0 +1,42 @@
+// One game from its deal to the present, and the record from which it can be played back.
+import json { Json }
+import ./game { Game, Turn }
+import ./opening
+import ./pile { Side }
+import ./planet { Push }
+
+pub data Setup { seed: Int = 0, first: Side = :gold }
+
+// Only the pushes are saved, so a game that's loaded has been through the rules again.
+pub data Record { setup: Setup = Setup {}, pushes: List<Push> = [] }
+Record is Json
+
+pub type Bout { pub readonly setup: Setup, pub readonly turns: List<Turn>, pub readonly game: Game }
+
+pub fn Bout.new(setup: Setup) -> Bout {
+  Bout { setup, turns: [], game: opening.deal(setup.seed, setup.first) }
+}
+
+// Stops at the first push that isn't allowed.
+pub fn Bout.replay(record: Record) -> Bout {
+  var bout = Bout(record.setup)
+  for push in record.pushes {
+    if not bout.play(push) { break }
+  }
+
+  bout
+}
+
+pub fn Bout.record(self) -> Record {
+  Record { setup: @setup, pushes: @turns.map(turn => turn.push) }
+}
+
+// Returns false if the push isn't allowed.
+pub fn Bout.play(edit self, push: Push) -> Bool {
+  claim result or identical(self, old self)
+
+  turn = @game.turn(push) else return false
+  @game = turn.after
+  @turns.push(turn)
+  true
+}

@@ -1,0 +1,48 @@
+.chart {
+  --row: clamp(50px, 7.4dvh, 84px);
+  display: grid;
+  grid-template: auto repeat(7, var(--row)) / 0.7rem repeat(6, minmax(0, 1fr));
+  gap: 3px;
+  user-select: none;
+}
+
+.edge { place-self: center; font-size: 0.72rem; color: var(--dim); white-space: nowrap }
+
+.square {
+  position: relative;
+  display: grid;
+  place-content: center;
+  padding: 0;
+  border-radius: 7px;
+  background: var(--ground, hsl(250 24% calc(35% - var(--distance) * 2.4%)));
+  font-size: calc(var(--row) * 0.26);
+  cursor: default;
+  touch-action: manipulation;
+}
+
+.square:focus-visible { outline: 2px solid white; outline-offset: 1px; z-index: 1 }
+.pole { grid-column: span 6 }
+.movable, .target { cursor: pointer }
+.movable:hover, .target:hover { filter: brightness(1.2) }
+.reached { box-shadow: inset 0 0 0 1px #ffffff70 }
+.target { box-shadow: inset 0 0 0 2px #d9d2ff, inset 0 0 18px #b9adff70 }
+.square[aria-pressed="true"] { background: #efeaff; --dim: #1a1433 }
+
+/* Marks the cell that the last push came from. */
+.left::before {
+  content: "";
+  position: absolute;
+  inset: calc(50% - 0.6em) calc(50% - 0.6em);
+  border: 1px dashed #ffffff80;
+  border-radius: 50%;
+}
+
+.left.target::before { content: none }
+.distance, .name { position: absolute; top: 2px; font-size: 0.7rem; color: var(--dim) }
+.distance { left: 5px }
+.name { right: 8px }
+.risk { position: absolute; top: 3px; right: 3px }
+
+.pile { display: flex; flex-direction: column-reverse; align-items: center }
+.pile:has(> :global(:nth-child(2))) { font-size: 0.82em }
+.pile > :global(:nth-child(2)) { margin-bottom: -0.55em }

@@ -1,0 +1,80 @@
+// The whole grid laid flat, as a map on which each cell is a button.
+import ./grid { Cell }
+import ./pile { Boulder }
+import ./planet { footing }
+import ./play
+import ./words
+
+// The map is one stop for Tab, and the arrow keys move within it. The column is kept while the
+// focus is on a pole, so that it can go back the way that it came.
+var focus_row = grid.equator_row
+var focus_column = 0
+
+live focused = grid.cell_at(@focus_row, @focus_column)
+
+fn note_focus(cell: Cell) {
+  @focus_row = grid.row(cell)
+  if not grid.is_pole(cell) { @focus_column = grid.column(cell) }
+}
+
+fn move_focus(down: Int, right: Int) {
+  Window.focus("cell-{grid.cell_at(@focus_row + down, @focus_column + right)}")
+}
+
+pub view Chart() {
+  <div
+    class="chart"
+    role="group"
+    aria-label="Map of the planet"
+    on.keydown.up.prevent={move_focus(-1, 0)}
+    on.keydown.down.prevent={move_focus(1, 0)}
+    on.keydown.left.prevent={move_focus(0, -1)}
+    on.keydown.right.prevent={move_focus(0, 1)}
+  >
+    <span></span>
+    for column, name in grid.column_names key column {
+      <span class="edge" aria-hidden="true">
+        {name} if grid.is_tip_column(column) { " · tip" }
+      </span>
+    }
+    for cell in grid.cells {
+      if grid.column(cell) == 0 {
+        <span class="edge" aria-hidden="true">
+          if not grid.is_pole(cell) { "{grid.row(cell)}" }
+        </span>
+      }
+      <Square cell={cell}/>
+    }
+  </div>
+}
+
+view Square(cell: Cell) {
+  live option = play.option_at(cell)
+
+  <button
+    id="cell-{cell}"
+    class="plain square {footing(cell, play.planet.band()).name}"
+    class.pole={grid.is_pole(cell)}
+    class.movable={play.can_select(cell)}
+    class.target={@option is not none}
+    class.left={play.bout.turns.last()?.push.from == cell}
+    class.reached={play.bout.turns.last()?.push.to == cell}
+    style.--distance={grid.distance(cell)}
+    tabindex={if @focused == cell { 0 } else { -1 }}
+    aria-label={words.cell(play.planet, cell)}
+    aria-pressed={play.selected == cell}
+    on.click={play.choose(cell)}
+    on.focus={note_focus(cell)}
+  >
+    <span class="distance">"{grid.distance(cell)}"</span>
+    if grid.is_pole(cell) { <span class="name">{grid.name(cell)}</span> }
+    <span class="pile">
+      for boulder in play.planet.pile(cell).boulders() { <Stone boulder={boulder}/> }
+    </span>
+    if play.planet.is_at_risk(cell) { <span class="risk">"!"</span> }
+  </button>
+}
+
+pub view Stone(boulder: Boulder) {
+  <span class="stone {boulder.side.name}" style.--weight={boulder.weight}>"{boulder.weight}"</span>
+}

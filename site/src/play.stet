@@ -1,0 +1,88 @@
+// The page's state. A push counts, and is saved, as soon as it's made. Its waves are then shown one
+// at a time, so nothing is lost if that's interrupted.
+import storage
+import ./bout { Bout, Record, Setup }
+import ./game { Turn }
+import ./grid { Cell }
+import ./planet { Planet, Push, Wave }
+
+const rolling_time = 400ms
+const wave_time = 1s
+
+live saved = storage.slot("game", Record {}, on.outside_change: show(saved_bout()))
+
+pub var bout = saved_bout()
+pub var selected: Cell? = none
+
+// How many of the last turn's waves have been shown, or none once it has played out.
+var waves_shown: Int? = none
+
+pub live is_playing_out = @waves_shown is not none
+pub live can_push = not @is_playing_out and @bout.game.mover() is not none
+pub live planet = shown_planet()
+
+// Each push that the selected boulder has, followed to its end.
+pub live options = @bout.game.pushes()
+  .filter(push => push.from == @selected)
+  .filter_map(push => @bout.game.turn(push))
+
+fn saved_bout() -> Bout {
+  Bout.replay(@saved.found else Record { setup: Setup { seed: new_seed() } })
+}
+
+fn new_seed() -> Int { Random.below(1_000_000) }
+
+pub fn shown_wave() -> Wave? {
+  turn = try @bout.turns.last()
+  turn.waves.get((try @waves_shown) - 1)
+}
+
+fn shown_planet() -> Planet {
+  if @is_playing_out and @bout.turns.last() is some(turn) {
+    return shown_wave()?.after else turn.pushed
+  }
+
+  @bout.game.planet
+}
+
+pub fn option_at(cell: Cell) -> Turn? { @options.first_where(turn => turn.push.to == cell) }
+
+pub fn can_select(cell: Cell) -> Bool {
+  @can_push and @bout.game.pushes().any(push => push.from == cell)
+}
+
+// A click on a cell pushes the selected boulder there, or selects another, or lets go.
+pub fn choose(cell: Cell) {
+  if option_at(cell) is some(turn) {
+    make_push(turn.push)
+  } else {
+    @selected = if @selected != cell and can_select(cell) { cell } else { none }
+  }
+}
+
+pub fn let_go() { @selected = none }
+
+fn make_push(push: Push) {
+  if not @bout.play(push) { return }
+  let_go()
+  @saved.set(@bout.record())
+  play_out(@bout.turns.last()?.waves.size else 0)
+}
+
+action play_out(wave_count: Int) {
+  restart if running
+
+  for count in 0..=wave_count {
+    @waves_shown = count
+    await sleep(if wave_count == 0 { rolling_time } else { wave_time })
+  }
+
+  @waves_shown = none
+}
+
+fn show(take other: Bout) {
+  play_out.stop()
+  @waves_shown = none
+  let_go()
+  @bout = other
+}

@@ -1,0 +1,16 @@
+.scores { grid-area: scores; display: grid; grid-template-columns: auto 1fr auto; gap: 0.5rem 1rem; align-items: center }
+h2 { font: 500 1.35rem/1.15 var(--font-heading); text-align: center; text-wrap: balance }
+
+.score { padding: 0.5rem 0.8rem 0.65rem; border: 1px solid var(--line); border-radius: 12px; background: var(--panel); transition: 0.3s }
+.moving { border-color: var(--side); box-shadow: 0 0 22px -8px var(--side) }
+p { display: flex; justify-content: space-between; align-items: baseline; gap: 0.6rem }
+p span { font-size: 0.85rem; color: var(--dim); white-space: nowrap }
+strong { color: var(--side) }
+.pips { display: flex; justify-content: space-between; gap: 3px; margin-top: 0.3rem; font-size: 9px }
+.gone { opacity: 0.14; transition: opacity 0.5s }
+
+@media (max-width: 560px) {
+  .scores { grid-template-columns: 1fr 1fr }
+  .pips { font-size: 7px }
+  h2 { grid-area: 2 / 1 / 3 / 3; height: 2.3em; align-content: center; font-size: 1.05rem }
+}

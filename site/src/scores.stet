@@ -1,0 +1,37 @@
+// Whose turn it is, and how many boulders each side has aboard.
+import ./opening
+import ./pile { Side }
+import ./play
+import ./words
+
+live headline = if play.shown_wave() is some(wave) {
+  words.wave(wave)
+} else if play.is_playing_out {
+  if play.planet.slipping().is_empty() { "Rolling…" } else { "The egg spins up…" }
+} else {
+  words.standing(play.bout.game.standing)
+}
+
+pub view Scores() {
+  <div class="scores">
+    <Score side={:gold}/>
+    <h2 role="status">{@headline}</h2>
+    <Score side={:teal}/>
+  </div>
+}
+
+view Score(side: Side) {
+  live aboard = play.planet.aboard(side)
+
+  <div
+    class="score {side.name}"
+    class.moving={not play.is_playing_out and play.bout.game.mover() == side}
+  >
+    <p><strong>{side.title}</strong> " " <span>"{@aboard} aboard"</span></p>
+    <div class="pips">
+      for number in 0..opening.boulders_of(side).size {
+        <span class="stone {side.name}" class.gone={number >= @aboard}></span>
+      }
+    </div>
+  </div>
+}

@@ -1,0 +1,42 @@
+// Steps that the page tests share. They play on the planet that seed 1 deals:
+//
+//         A   B   C   D   E   F
+//     2   g3  t2  g2      g2
+//     3   t1  t1  t1  g1  g1  g1
+//     4       t2      t3  g2  t2
+import json
+import test_tabs { BrowserTab, css, open_blank_tab, wait }
+import ./bout { Record, Setup }
+import ./sketches { cell_named, push_of }
+
+// Opens the page on a saved game that has these pushes, such as "A2-A1 D4-D5".
+pub fn open_game(pushes: Str = "") -> BrowserTab {
+  record = Record { setup: Setup { seed: 1 }, pushes: pushes.words().list().map(push_of) }
+  open_saved(json.encode(record))
+}
+
+pub fn open_saved(text: Str?) -> BrowserTab {
+  tab = open_blank_tab()
+  tab.store(:local, "game", text)
+  tab.set_frame_rate(4)
+  tab.visit("/")
+  tab
+}
+
+pub fn square(name: Str) -> Text { css("#cell-{cell_named(name)}") }
+
+pub fn start_push(tab: BrowserTab, push: Str) {
+  for name in push.split('-') { tab.click(square(name)) }
+}
+
+// Waits long enough for a push that flings nothing off.
+pub fn make_pushes(tab: BrowserTab, pushes: Str) {
+  for push in pushes.words() {
+    start_push(tab, push)
+    wait(450ms)
+  }
+}
+
+pub fn headline(tab: BrowserTab) -> Text { tab.texts(css(".scores h2")).join("") }
+
+pub fn scores(tab: BrowserTab) -> Text { tab.texts(css(".score")).join(", ") }
