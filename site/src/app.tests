@@ -1,4 +1,4 @@
-import test_tabs { css, open_tab, wait }
+import test_tabs { becomes_true, css, open_tab, wait }
 import ./visits { headline, make_pushes, open_game, open_saved, scores, square, start_push }
 
 with test_tabs
@@ -71,4 +71,15 @@ test "a saved game is kept up to its first impossible push" {
 test "a save that can't be read gives a new game" {
   tab = open_saved(`{"pushes": [{"from": 99, "to": 1}]}`)
   expect tab.count(css(".chart .stone")) == 14
+}
+
+test "the page takes its turn, and sheds a boulder that was left on a tip" {
+  tab = open_game(pushes: "A2-B2 B3-A3", rival: :pebble)
+  expect headline(tab) == "Your push"
+  make_pushes(tab, "B2-B1")
+  expect headline(tab) == "Pebble is thinking…"
+  tab.click(square("D4"))
+  expect tab.count(css(".target")) == 0
+  expect becomes_true(10s, () => headline(tab) == "Your push")
+  expect scores(tab) == "You 6 aboard, Pebble 7 aboard"
 }

@@ -4,8 +4,9 @@ import ./game { Game, Turn }
 import ./opening
 import ./pile { Side }
 import ./planet { Push }
+import ./rival { Rival }
 
-pub data Setup { seed: Int = 0, first: Side = :gold }
+pub data Setup { seed: Int = 0, rival: Rival = :comet, first: Side = :gold }
 
 // Only the pushes are saved, so a game that's loaded has been through the rules again.
 pub data Record { setup: Setup = Setup {}, pushes: List<Push> = [] }
@@ -30,6 +31,8 @@ pub fn Bout.replay(record: Record) -> Bout {
 pub fn Bout.record(self) -> Record {
   Record { setup: @setup, pushes: @turns.map(turn => turn.push) }
 }
+
+pub fn Bout.is_pages_turn(self) -> Bool { @setup.rival != :friend and @game.mover() == :teal }
 
 // Returns false if the push isn't allowed.
 pub fn Bout.play(edit self, push: Push) -> Bool {

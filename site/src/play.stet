@@ -1,13 +1,18 @@
 // The page's state. A push counts, and is saved, as soon as it's made. Its waves are then shown one
 // at a time, so nothing is lost if that's interrupted.
 import storage
+import worker
 import ./bout { Bout, Record, Setup }
 import ./game { Turn }
 import ./grid { Cell }
 import ./planet { Planet, Push, Wave }
+import ./search
 
 const rolling_time = 400ms
 const wave_time = 1s
+
+// An instant reply would be hard to tell from one's own push.
+const thinking_pause = 400ms
 
 live saved = storage.slot("game", Record {}, on.outside_change: show(saved_bout()))
 
@@ -18,7 +23,8 @@ pub var selected: Cell? = none
 var waves_shown: Int? = none
 
 pub live is_playing_out = @waves_shown is not none
-pub live can_push = not @is_playing_out and @bout.game.mover() is not none
+pub live is_thinking = not @is_playing_out and @bout.is_pages_turn()
+pub live can_push = not @is_playing_out and not @is_thinking and @bout.game.mover() is not none
 pub live planet = shown_planet()
 
 // Each push that the selected boulder has, followed to its end.
@@ -67,6 +73,22 @@ fn make_push(push: Push) {
   let_go()
   @saved.set(@bout.record())
   play_out(@bout.turns.last()?.waves.size else 0)
+}
+
+task reply {
+  run while @is_thinking
+  restart on @bout
+
+  depth = @bout.setup.rival.depth else return
+  await sleep(thinking_pause)
+  if await find_push(depth) is some(push) { make_push(push) }
+}
+
+// A worker does the search, so that the planet keeps spinning. If none can start, the page does it.
+fn find_push(depth: Int) -> Push? {
+  (game, seed) = (@bout.game, @bout.setup.seed +% @bout.turns.size)
+  found = await worker.run(() => search.best_push(game, depth, seed))
+  found else search.best_push(game, depth, seed)
 }
 
 action play_out(wave_count: Int) {

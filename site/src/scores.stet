@@ -9,7 +9,7 @@ live headline = if play.shown_wave() is some(wave) {
 } else if play.is_playing_out {
   if play.planet.slipping().is_empty() { "Rolling…" } else { "The egg spins up…" }
 } else {
-  words.standing(play.bout.game.standing)
+  words.standing(play.bout.game.standing, play.bout.setup.rival)
 }
 
 pub view Scores() {
@@ -27,7 +27,10 @@ view Score(side: Side) {
     class="score {side.name}"
     class.moving={not play.is_playing_out and play.bout.game.mover() == side}
   >
-    <p><strong>{side.title}</strong> " " <span>"{@aboard} aboard"</span></p>
+    <p>
+      <strong>{words.player(side, play.bout.setup.rival)}</strong> " "
+      <span>"{@aboard} aboard"</span>
+    </p>
     <div class="pips">
       for number in 0..opening.boulders_of(side).size {
         <span class="stone {side.name}" class.gone={number >= @aboard}></span>

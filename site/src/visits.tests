@@ -7,11 +7,12 @@
 import json
 import test_tabs { BrowserTab, css, open_blank_tab, wait }
 import ./bout { Record, Setup }
+import ./rival { Rival }
 import ./sketches { cell_named, push_of }
 
 // Opens the page on a saved game that has these pushes, such as "A2-A1 D4-D5".
-pub fn open_game(pushes: Str = "") -> BrowserTab {
-  record = Record { setup: Setup { seed: 1 }, pushes: pushes.words().list().map(push_of) }
+pub fn open_game(pushes: Str = "", rival: Rival = :friend) -> BrowserTab {
+  record = Record { setup: Setup { seed: 1, rival }, pushes: pushes.words().list().map(push_of) }
   open_saved(json.encode(record))
 }
 

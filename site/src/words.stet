@@ -3,6 +3,7 @@ import ./game { Standing }
 import ./grid { Cell }
 import ./pile { Boulder, Side }
 import ./planet { Planet, Wave }
+import ./rival { Rival }
 
 fn boulder(it: Boulder) -> Text { "{it.side.name} {it.weight}" }
 
@@ -27,10 +28,17 @@ pub fn wave(it: Wave) -> Text {
   "{it.band.title}! The spin flings off {tally(side => it.flung.sum(patch => patch.pile.count(side)))}"
 }
 
-pub fn standing(it: Standing) -> Text {
+pub fn player(side: Side, rival: Rival) -> Text {
+  if rival == :friend { side.title } else if side == :gold { "You" } else { rival.title }
+}
+
+pub fn standing(it: Standing, rival: Rival) -> Text {
   match it {
+    :to_push(:gold) if rival != :friend => "Your push"
+    :to_push(:teal) if rival != :friend => "{rival.title} is thinking…"
     :to_push(side) => "{side.title} to push"
-    :won(side) => "{side.title} is King of the Egg!"
+    :won(:gold) if rival != :friend => "You are King of the Egg!"
+    :won(side) => "{player(side, rival)} is King of the Egg!"
     :drawn => "It’s a draw"
   }
 }
