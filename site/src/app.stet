@@ -1,4 +1,6 @@
 import ./chart { Chart }
+import ./commentary { Advice, Key, PastPushes }
+import ./gauge { Gauge }
 import ./play
 import ./scores { Scores }
 import ./stage { Stage }
@@ -8,6 +10,12 @@ view Page() {
     <header><h1>"King of the Spinning Egg"</h1></header>
     <Scores/>
     <section class="sky"><Stage/></section>
-    <aside><Chart/></aside>
+    <Gauge/>
+    <aside>
+      <Advice/>
+      <Chart/>
+      <Key/>
+      <PastPushes/>
+    </aside>
   </main>
 }

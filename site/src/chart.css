@@ -46,3 +46,8 @@
 .pile { display: flex; flex-direction: column-reverse; align-items: center }
 .pile:has(> :global(:nth-child(2))) { font-size: 0.82em }
 .pile > :global(:nth-child(2)) { margin-bottom: -0.55em }
+
+.outcome { position: absolute; right: 3px; bottom: 3px; display: grid; justify-items: end; gap: 1px }
+.outcome > * { padding: 0 3px; border-radius: 4px; font-size: 0.68rem; line-height: 1.25 }
+.outcome span { background: #0a0920d0; color: white }
+.outcome b { background: var(--side); color: #1a1433; box-shadow: 0 0 0 1px #0a0920 }

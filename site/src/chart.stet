@@ -1,6 +1,7 @@
 // The whole grid laid flat, as a map on which each cell is a button.
+import ./game { Turn }
 import ./grid { Cell }
-import ./pile { Boulder }
+import ./pile { Boulder, Side }
 import ./planet { footing }
 import ./play
 import ./words
@@ -13,6 +14,7 @@ var focus_column = 0
 live focused = grid.cell_at(@focus_row, @focus_column)
 
 fn note_focus(cell: Cell) {
+  play.point_at(cell)
   @focus_row = grid.row(cell)
   if not grid.is_pole(cell) { @focus_column = grid.column(cell) }
 }
@@ -65,6 +67,8 @@ view Square(cell: Cell) {
     aria-pressed={play.selected == cell}
     on.click={play.choose(cell)}
     on.focus={note_focus(cell)}
+    on.pointerenter={play.point_at(cell)}
+    on.pointerleave={play.point_at(none)}
   >
     <span class="distance">"{grid.distance(cell)}"</span>
     if grid.is_pole(cell) { <span class="name">{grid.name(cell)}</span> }
@@ -72,9 +76,19 @@ view Square(cell: Cell) {
       for boulder in play.planet.pile(cell).boulders() { <Stone boulder={boulder}/> }
     </span>
     if play.planet.is_at_risk(cell) { <span class="risk">"!"</span> }
+    if @option is some(turn) { <Outcome turn={turn}/> }
   </button>
 }
 
-pub view Stone(boulder: Boulder) {
+view Outcome(turn: Turn) {
+  <span class="outcome">
+    for side in Side.all {
+      if turn.losses(side) > 0 { <b class="{side.name}">"−{turn.losses(side)}"</b> }
+    }
+    <span>"{turn.after.planet.total()}"</span>
+  </span>
+}
+
+view Stone(boulder: Boulder) {
   <span class="stone {boulder.side.name}" style.--weight={boulder.weight}>"{boulder.weight}"</span>
 }

@@ -19,6 +19,9 @@ live saved = storage.slot("game", Record {}, on.outside_change: show(saved_bout(
 pub var bout = saved_bout()
 pub var selected: Cell? = none
 
+// The cell that the pointer or the keyboard is on.
+pub var pointed: Cell? = none
+
 // How many of the last turn's waves have been shown, or none once it has played out.
 var waves_shown: Int? = none
 
@@ -26,11 +29,14 @@ pub live is_playing_out = @waves_shown is not none
 pub live is_thinking = not @is_playing_out and @bout.is_pages_turn()
 pub live can_push = not @is_playing_out and not @is_thinking and @bout.game.mover() is not none
 pub live planet = shown_planet()
+pub live shown_turns: List<Turn> = @bout.turns[..@bout.turns.size - Int(@is_playing_out)]
 
 // Each push that the selected boulder has, followed to its end.
 pub live options = @bout.game.pushes()
   .filter(push => push.from == @selected)
   .filter_map(push => @bout.game.turn(push))
+
+pub live preview = @options.first_where(turn => turn.push.to == @pointed)
 
 fn saved_bout() -> Bout {
   Bout.replay(@saved.found else Record { setup: Setup { seed: new_seed() } })
@@ -65,6 +71,8 @@ pub fn choose(cell: Cell) {
     @selected = if @selected != cell and can_select(cell) { cell } else { none }
   }
 }
+
+pub fn point_at(cell: Cell?) { @pointed = cell }
 
 pub fn let_go() { @selected = none }
 

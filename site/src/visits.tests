@@ -41,3 +41,7 @@ pub fn make_pushes(tab: BrowserTab, pushes: Str) {
 pub fn headline(tab: BrowserTab) -> Text { tab.texts(css(".scores h2")).join("") }
 
 pub fn scores(tab: BrowserTab) -> Text { tab.texts(css(".score")).join(", ") }
+
+pub fn past(tab: BrowserTab) -> List<Text> { tab.texts(css(".past li")) }
+
+pub fn advice_on(tab: BrowserTab) -> Text { tab.texts(css(".advice")).join("") }

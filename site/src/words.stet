@@ -1,9 +1,10 @@
 // What the page says about the game.
-import ./game { Standing }
+import ./game { Standing, Turn }
 import ./grid { Cell }
 import ./pile { Boulder, Side }
-import ./planet { Planet, Wave }
+import ./planet { Planet, Push, Wave }
 import ./rival { Rival }
+import ./spin { Band }
 
 fn boulder(it: Boulder) -> Text { "{it.side.name} {it.weight}" }
 
@@ -41,4 +42,43 @@ pub fn standing(it: Standing, rival: Rival) -> Text {
     :won(side) => "{player(side, rival)} is King of the Egg!"
     :drawn => "It’s a draw"
   }
+}
+
+pub fn ending(it: Standing) -> Text? {
+  match it {
+    :to_push(_) => none
+    :won(side) => "{side.other().title} fell below three boulders first, so {side.title} wins."
+    :drawn => "One wave took both sides below three boulders, so neither was the last."
+  }
+}
+
+pub fn route(push: Push) -> Text { "{grid.name(push.from)} → {grid.name(push.to)}" }
+
+pub fn losses(turn: Turn) -> Text? {
+  if turn.waves.is_empty() { return none }
+  waves = if turn.waves.size > 1 { " in {turn.waves.size} waves" } else { "" }
+  "{tally(side => turn.losses(side))}{waves}"
+}
+
+pub fn forecast(turn: Turn) -> Text {
+  after = turn.after.planet
+  verdict = match turn.after.standing {
+    :to_push(_) => ""
+    :won(side) => " {side.title} wins."
+    :drawn => " It’s a draw."
+  }
+
+  "{route(turn.push)} flings off {losses(turn) else "nothing"}. "
+    + "The total ends on {after.total()}, which is {after.band().title}.{verdict}"
+}
+
+pub fn limit(band: Band) -> Text {
+  if band == :breakup { "all fly" } else { "limit {band.limit}" }
+}
+
+// How far the total has to fall to reach the next band.
+pub fn margin(total: Int) -> Text {
+  band = spin.band_of(total)
+  next = band.faster() else return "Nothing can hold on"
+  "{total - band.floor + 1} less to reach {next.title}"
 }

@@ -1,0 +1,40 @@
+// What goes with the map: advice on the next step, a key, and the pushes so far.
+import ./play
+import ./words
+
+live advice = if play.preview is some(turn) {
+  words.forecast(turn)
+} else if play.selected is not none {
+  "Push it to a lit cell. Each shows the total that you’d end on, and who would lose boulders."
+} else if not play.is_playing_out and words.ending(play.bout.game.standing) is some(ending) {
+  ending
+} else {
+  "Pick a boulder and push it. Weight near the poles speeds the spin, which flings off "
+    + "outer boulders. The last side with three aboard wins."
+}
+
+pub view Advice() {
+  <p class="advice" aria-live="polite">{@advice}</p>
+}
+
+pub view Key() {
+  <ul class="key" aria-label="Key to the map">
+    <li>"Top left number: distance from the axis"</li>
+    <li><span class="risk">"!"</span> "flies in the next band"</li>
+    <li><span class="swatch stacks_only"></span> "only stacks hold"</li>
+    <li><span class="swatch lost"></span> "nothing holds"</li>
+  </ul>
+}
+
+pub view PastPushes() {
+  <ol class="past" aria-label="Pushes so far" tabindex="0">
+    if play.shown_turns.is_empty() { <li class="muted">"No pushes yet."</li> }
+    for number, turn in play.shown_turns.reversed() key number {
+      <li class="{turn.side.name}">
+        <strong>{words.player(turn.side, play.bout.setup.rival)}</strong>
+        " {words.route(turn.push)} "
+        if words.losses(turn) is some(losses) { <em>"flung {losses}"</em> }
+      </li>
+    }
+  </ol>
+}

@@ -1,0 +1,42 @@
+.gauge { grid-area: gauge; display: flex; flex-wrap: wrap; justify-content: space-between; align-items: baseline; gap: 0 1rem; container-type: inline-size }
+p { color: var(--dim); font-variant-numeric: tabular-nums }
+strong { font-size: 1.25rem; color: white }
+
+.ruler { position: relative; display: grid; grid-template-columns: repeat(8, minmax(0, 1fr)); width: 100%; margin-top: 0.9rem }
+
+.band {
+  --color: hsl(calc(238 + var(--heat) * 17) 85% 74%);
+  display: grid;
+  padding: 0.3rem 0;
+  border-top: 6px solid var(--color);
+  box-shadow: inset -1px 0 var(--line);
+  background: var(--panel);
+  color: var(--dim);
+  font-size: clamp(0.62rem, 1.9cqw, 0.85rem);
+  line-height: 1.3;
+  text-align: center;
+  white-space: nowrap;
+  transition: background 0.4s;
+}
+
+.band[aria-current="true"] { background: var(--color); color: #0a0920 }
+b { font-weight: 600 }
+
+.needle {
+  position: absolute;
+  top: -11px;
+  width: 14px;
+  height: 17px;
+  translate: -50%;
+  clip-path: polygon(0 0, 100% 0, 50% 100%);
+  background: white;
+  transition: left 0.4s;
+}
+
+.coming { background: var(--alarm) }
+
+@container (max-width: 480px) {
+  p { font-size: 0.72rem }
+  strong { font-size: 0.9rem }
+  b { font-weight: 400 }
+}
