@@ -30,7 +30,8 @@ h1 { font-size: 1.55rem; font-weight: 600; color: #f3ecd9 }
 aside { grid-area: aside; display: flex; flex-direction: column; gap: 0.6rem }
 
 .sky { grid-area: sky; position: relative }
-.sky canvas { position: absolute; inset: 0; width: 100%; height: 100% }
+.sky canvas { position: absolute; inset: 0; width: 100%; height: 100%; touch-action: pan-y pinch-zoom; cursor: grab }
+.sky canvas.inviting { cursor: pointer }
 
 /* The map and its key share these. */
 .gold { --side: #fbbd37; --shape: polygon(50% 0, 80% 9%, 98% 35%, 97% 66%, 79% 91%, 50% 100%, 20% 90%, 2% 65%, 4% 34%, 21% 10%) }
@@ -59,6 +60,8 @@ aside { grid-area: aside; display: flex; flex-direction: column; gap: 0.6rem }
   font: 800 10px/14px var(--font-sans);
   text-align: center;
 }
+
+.doomed { background: #e0224c; color: white; scale: 1.25 }
 
 @media (max-width: 900px) {
   main {

@@ -75,7 +75,11 @@ view Square(cell: Cell) {
     <span class="pile">
       for boulder in play.planet.pile(cell).boulders() { <Stone boulder={boulder}/> }
     </span>
-    if play.planet.is_at_risk(cell) { <span class="risk">"!"</span> }
+    if play.planet.pile(cell).boulders().any(boulder => play.is_doomed(boulder)) {
+      <span class="risk doomed">"×"</span>
+    } else if play.planet.is_at_risk(cell) {
+      <span class="risk">"!"</span>
+    }
     if @option is some(turn) { <Outcome turn={turn}/> }
   </button>
 }

@@ -1,5 +1,5 @@
 // Taking turns, and winning.
-import ./pile { Side }
+import ./pile { Boulder, Side }
 import ./planet { Planet, Push, Wave }
 
 // A side is out as soon as it has fewer than this aboard.
@@ -81,3 +81,7 @@ fn verdict(waves: [Wave]) -> Standing {
 }
 
 pub fn Turn.losses(self, side: Side) -> Int { @pushed.aboard(side) - @after.planet.aboard(side) }
+
+pub fn Turn.flings(self, boulder: Boulder) -> Bool {
+  @waves.any(wave => wave.flung.any(patch => patch.pile.boulders().has(boulder)))
+}

@@ -5,6 +5,7 @@ import worker
 import ./bout { Bout, Record, Setup }
 import ./game { Turn }
 import ./grid { Cell }
+import ./pile { Boulder }
 import ./planet { Planet, Push, Wave }
 import ./search
 
@@ -58,6 +59,9 @@ fn shown_planet() -> Planet {
 }
 
 pub fn option_at(cell: Cell) -> Turn? { @options.first_where(turn => turn.push.to == cell) }
+
+// Whether the push that's being considered would fling this boulder off.
+pub fn is_doomed(boulder: Boulder) -> Bool { @preview is some(turn) and turn.flings(boulder) }
 
 pub fn can_select(cell: Cell) -> Bool {
   @can_push and @bout.game.pushes().any(push => push.from == cell)

@@ -1,11 +1,79 @@
-import test_tabs { css, open_tab, wait }
+import test_tabs { BrowserTab, TestColor, css, wait }
+import ./visits { headline, open_game, past, square }
 
 with test_tabs
 
-test "the planet is painted in the middle of the canvas" {
-  tab = open_tab("/")
-  wait(200ms)
+// These measure from the middle of the canvas, as shares of its height.
+fn place(tab: BrowserTab, right: F64, down: F64) -> (F64, F64) {
   box = tab.bounding_box(css("canvas"))
-  expect tab.color_at(css("canvas"), box.width / 2.0, box.height / 2.0).a == 255
-  expect tab.color_at(css("canvas"), box.width / 2.0, 3.0).a < 255
+  (box.width / 2.0 + right * box.height, box.height * (0.5 + down))
+}
+
+fn color(tab: BrowserTab, right: F64, down: F64) -> TestColor {
+  (x, y) = place(tab, right, down)
+  tab.color_at(css("canvas"), x, y)
+}
+
+fn point(tab: BrowserTab, right: F64, down: F64) {
+  (x, y) = place(tab, right, down)
+  tab.point_at(css("canvas"), x, y)
+}
+
+fn click(tab: BrowserTab, right: F64, down: F64) {
+  point(tab, right, down)
+  tab.pointer_down()
+  tab.pointer_up()
+}
+
+fn face(tab: BrowserTab, name: Str) {
+  tab.click(square(name))
+  wait(2s)
+}
+
+test "the planet turns to the selected boulder, and shows its neighbors as the map does" {
+  tab = open_game()
+  face(tab, "F3")
+  (west, middle, east) = (color(tab, -0.39, 0.02), color(tab, 0.0, 0.06), color(tab, 0.36, 0.0))
+  expect west.r > west.b + 80 and middle.r > middle.b + 80
+  expect east.g > east.r + 60
+}
+
+test "a boulder can be picked and pushed on the planet itself" {
+  tab = open_game()
+  face(tab, "F3")
+  click(tab, 0.0, 0.04)
+  expect tab.count(css(".target")) == 0
+
+  // It keeps still for as long as the pointer is on it.
+  wait(5s)
+  click(tab, 0.0, 0.04)
+  click(tab, 0.0, -0.16)
+  wait(1s)
+  expect past(tab) == ["Gold F3 → F2"]
+}
+
+test "a drag turns the planet, and pushes nothing" {
+  tab = open_game()
+  face(tab, "F3")
+  point(tab, 0.0, -0.16)
+  tab.pointer_down()
+  point(tab, -0.38, -0.16)
+  tab.pointer_up()
+  tab.press("escape")
+  expect headline(tab) == "Gold to push"
+  click(tab, 0.0, -0.16)
+  expect tab.attribute(square("A2"), "aria-pressed") == "true"
+}
+
+test "an interrupted touch pushes nothing, and the next touch works" {
+  tab = open_game()
+  face(tab, "F3")
+  (x, y) = place(tab, 0.0, -0.16)
+  tab.finger_down(css("canvas"), x, y)
+  tab.cancel_touch()
+  expect headline(tab) == "Gold to push"
+  tab.finger_down(css("canvas"), x, y)
+  tab.finger_up()
+  wait(1s)
+  expect past(tab) == ["Gold F3 → F2"]
 }

@@ -54,7 +54,7 @@ fn cell_of(ground: Vector) -> Cell {
 pub fn Globe.scale(self) -> F64 { min(@width / 4.1, @height / 2.75) }
 
 pub fn Globe.radii(self) -> Vector {
-  Vector { x: 1.2 + 0.55 * @stretch, y: 1.0 - 0.3 * @stretch, z: 1.02 - 0.08 * @stretch }
+  Vector { x: 1.2 + 0.55 * @stretch, y: 1.0 - 0.34 * @stretch, z: 1.02 - 0.08 * @stretch }
 }
 
 // The point that's `lift` above a place on the ground.

@@ -84,7 +84,7 @@ fn paint_light(pen: Pen, globe: Globe) {
 // A name fades as it nears the horizon.
 fn paint_name(pen: Pen, globe: Globe, cell: Cell) {
   opacity = min(1.5 * (middle(cell).dot(globe.front()) - 0.25), 0.7)
-  if opacity <= 0.0 { return }
+  if opacity <= 0.0 or grid.is_pole(cell) { return }
   size = max(globe.scale() * 0.075, 10.0)
   label(pen, globe.spot(middle(cell)), grid.name(cell), size, "rgb(255 255 255 / {opacity})")
 }

@@ -1,5 +1,6 @@
 // The picture's motion. A scene is never told what happened. It just eases toward whichever planet
 // it's shown, so it can't fall out of step with the game.
+import math { pi, tau }
 import ../grid { Cell }
 import ../opening
 import ../pile { Boulder, Side }
@@ -9,9 +10,15 @@ import ./globe { Globe, Spot, middle }
 import ./rock { Rock, easing }
 
 const resting_tilt = 0.34
+const steepest_tilt = 1.2
+
+// The viewer watches the planet spin, or rides round with it so that it keeps still to be clicked.
+pub type Gaze = watching | riding | facing(Cell)
 
 // `spun` is how far the planet has turned, and `orbit` is how far the viewer has gone round it.
+// In a calm scene nothing moves between pushes.
 pub data Scene {
+  is_calm: Bool = false,
   seconds: F64 = 0.0,
   spun: F64 = 0.0,
   orbit: F64 = 0.0,
@@ -38,10 +45,14 @@ pub fn Scene.globe(self, width: F64, height: F64) -> Globe {
 // The ring drifts at its own pace, so this is its angle as seen from the ground.
 pub fn Scene.ring_angle(self) -> F64 { 0.12 * @seconds - @spun }
 
-pub fn Scene.advance(edit self, seconds: F64, planet: Planet) {
-  @seconds += seconds
+pub fn Scene.advance(edit self, seconds: F64, planet: Planet, gaze: Gaze = :watching) {
+  idle_seconds = if @is_calm { 0.0 } else { seconds }
+  @seconds += idle_seconds
   @stretch += (F64(Int(planet.band())) / F64(Band.all.size - 1) - @stretch) * easing(seconds, 4.0)
-  @spun += (0.3 + 2.4 * @stretch) * seconds
+  spin = (0.3 + 2.4 * @stretch) * idle_seconds
+  @spun += spin
+  if gaze != :watching { @orbit += spin }
+  @aim(gaze, seconds)
   ring_angle = @ring_angle()
   for edit rock in @rocks {
     match planet.patches.first_where(patch => patch.pile.boulders().has(rock.boulder)) {
@@ -49,6 +60,36 @@ pub fn Scene.advance(edit self, seconds: F64, planet: Planet) {
       none => rock.fly(seconds, ring_angle)
     }
   }
+}
+
+fn Scene.aim(edit self, gaze: Gaze, seconds: F64) {
+  match gaze {
+    :watching => @tilt += (resting_tilt - @tilt) * easing(seconds, 2.5)
+    :riding => return
+    :facing(cell) => {
+      share = easing(seconds, 8.0)
+      gap = @spun - @orbit + middle(cell).longitude() + pi / 2.0
+      @orbit += (gap - tau * (gap / tau).round()) * share
+      goal = (middle(cell).latitude() + 0.1).clamp(-steepest_tilt, steepest_tilt)
+      @tilt += (goal - @tilt) * share
+    }
+  }
+}
+
+pub fn Scene.drag(edit self, right: F64, down: F64) {
+  @orbit -= right
+  @tilt = (@tilt + down).clamp(-steepest_tilt, steepest_tilt)
+}
+
+// A boulder counts as part of its cell, even where it sticks out over another.
+pub fn Scene.cell_under(self, globe: Globe, planet: Planet, x: F64, y: F64) -> Cell? {
+  ground = globe.cell_under(x, y)
+  hit = @sprites(globe, planet).last_where(sprite => {
+    is_showing = sprite.cell is not none and (sprite.is_near or ground is none)
+    is_showing and (sprite.at.x - x).hypot(sprite.at.y - y) <= sprite.radius
+  })
+
+  if hit is some(sprite) { sprite.cell } else { ground }
 }
 
 // The boulders, from the furthest to the nearest.
