@@ -27,6 +27,7 @@ main {
 
 main > header { grid-area: header; display: flex; flex-wrap: wrap; align-items: center; justify-content: space-between; gap: 0.3rem 1rem }
 h1 { font-size: 1.55rem; font-weight: 600; color: #f3ecd9 }
+.tools { display: flex; gap: 0.25rem }
 aside { grid-area: aside; display: flex; flex-direction: column; gap: 0.6rem }
 
 .sky { grid-area: sky; position: relative }
@@ -71,5 +72,11 @@ aside { grid-area: aside; display: flex; flex-direction: column; gap: 0.6rem }
     background: radial-gradient(circle at 50% 300px, #221b54, #0a0920 420px);
   }
 
-  h1 { font-size: 1.15rem }
+  h1 { font-size: 1.25rem }
+}
+
+@media (max-width: 560px) {
+  main > header { justify-content: center }
+  .tools { width: 100%; justify-content: space-between; gap: 0 }
+  .tools button { padding-inline: 0.45rem; gap: 0.25rem; font-size: 0.8rem }
 }

@@ -1,5 +1,5 @@
 import test_tabs { becomes_true, css, open_tab, wait }
-import ./visits { headline, make_pushes, open_game, open_saved, scores, square, start_push }
+import ./visits { headline, make_pushes, open_game, open_saved, past, scores, square, start_push }
 
 with test_tabs
 
@@ -82,4 +82,36 @@ test "the page takes its turn, and sheds a boulder that was left on a tip" {
   expect tab.count(css(".target")) == 0
   expect becomes_true(10s, () => headline(tab) == "Your push")
   expect scores(tab) == "You 6 aboard, Pebble 7 aboard"
+}
+
+test "Undo takes back the page's reply too, and stops one that's on its way" {
+  tab = open_game(rival: :comet)
+  for pause in [0ms, 500ms, 5s] {
+    start_push(tab, "A2-A1")
+    wait(pause)
+    tab.click("Undo")
+    wait(3s)
+    expect headline(tab) == "Your push" and past(tab) == ["No pushes yet."]
+  }
+
+  tab.reload()
+  expect tab.is_disabled("Undo")
+}
+
+test "between friends, Undo takes back one push, even in the middle of its wave" {
+  tab = open_game(pushes: "E3-E2")
+  start_push(tab, "D4-D5")
+  wait(1100ms)
+  tab.click("Undo")
+  expect headline(tab) == "Teal to push" and scores(tab) == "Gold 7 aboard, Teal 7 aboard"
+}
+
+test "a hint points out a push, and doesn't make it" {
+  tab = open_game()
+  tab.click("Hint")
+  expect becomes_true(10s, () => tab.count(css(".target.hinted")) == 1)
+  expect headline(tab) == "Gold to push"
+  tab.click(css(".hinted"))
+  wait(500ms)
+  expect headline(tab) == "Teal to push" and tab.count(css(".hinted")) == 0
 }

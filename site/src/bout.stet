@@ -43,3 +43,16 @@ pub fn Bout.play(edit self, push: Push) -> Bool {
   @turns.push(turn)
   true
 }
+
+pub fn Bout.can_undo(self) -> Bool { @last_turn_by_a_person() is not none }
+
+// Takes back a person's last push, and any that the page has made since.
+pub fn Bout.undone(self) -> Bout {
+  var record = @record()
+  record.pushes.truncate(@last_turn_by_a_person() else @turns.size)
+  Bout.replay(record)
+}
+
+fn Bout.last_turn_by_a_person(self) -> Int? {
+  @turns.find_last_where(turn => @setup.rival == :friend or turn.side == :gold)
+}

@@ -26,6 +26,7 @@
 .movable:hover, .target:hover { filter: brightness(1.2) }
 .reached { box-shadow: inset 0 0 0 1px #ffffff70 }
 .target { box-shadow: inset 0 0 0 2px #d9d2ff, inset 0 0 18px #b9adff70 }
+.hinted { box-shadow: inset 0 0 0 3px #9dff8a, 0 0 14px #9dff8a }
 .square[aria-pressed="true"] { background: #efeaff; --dim: #1a1433 }
 
 /* Marks the cell that the last push came from. */

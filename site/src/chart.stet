@@ -59,6 +59,7 @@ view Square(cell: Cell) {
     class.pole={grid.is_pole(cell)}
     class.movable={play.can_select(cell)}
     class.target={@option is not none}
+    class.hinted={play.hinted?.to == cell}
     class.left={play.bout.turns.last()?.push.from == cell}
     class.reached={play.bout.turns.last()?.push.to == cell}
     style.--distance={grid.distance(cell)}

@@ -5,9 +5,11 @@ import ./words
 live advice = if play.preview is some(turn) {
   words.forecast(turn)
 } else if play.selected is not none {
-  "Push it to a lit cell. Each shows the total that you’d end on, and who would lose boulders."
-} else if not play.is_playing_out and words.ending(play.bout.game.standing) is some(ending) {
-  ending
+  "Push it to a lit cell. On the map, each shows the total you’d end on and the boulders lost."
+} else if play.bout.game.mover() is none and not play.is_playing_out {
+  "The game is over. Play again, or undo to try another ending."
+} else if play.bout.turns.last() is some(last) and last.after.mover() == last.side {
+  "{last.side.other().title} has no boulder that can move, so {last.side.title} pushes again."
 } else {
   "Pick a boulder and push it. Weight near the poles speeds the spin, which flings off "
     + "outer boulders. The last side with three aboard wins."

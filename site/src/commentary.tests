@@ -19,3 +19,10 @@ test "each push is forecast, and is listed once it has played out" {
   wait(3s)
   expect past(tab) == ["Teal D4 → D5 flung 1 teal", "Gold E3 → E2"]
 }
+
+test "a missed turn is explained" {
+  tab = open_game(
+    pushes: "D3-C3 F4-F3 E4-F4 B4-B5 F4-F5 A3-A2 C3-B3 B5-C5 F5-S B2-C2 S-D5 F3-A3 D5-S C5-S"
+  )
+  expect advice_on(tab) == "Gold has no boulder that can move, so Teal pushes again."
+}

@@ -5,9 +5,12 @@ import worker
 import ./bout { Bout, Record, Setup }
 import ./game { Turn }
 import ./grid { Cell }
-import ./pile { Boulder }
+import ./pile { Boulder, Side }
 import ./planet { Planet, Push, Wave }
+import ./rival { Rival }
 import ./search
+
+const hint_depth = 4
 
 const rolling_time = 400ms
 const wave_time = 1s
@@ -19,6 +22,7 @@ live saved = storage.slot("game", Record {}, on.outside_change: show(saved_bout(
 
 pub var bout = saved_bout()
 pub var selected: Cell? = none
+pub var hinted: Push? = none
 
 // The cell that the pointer or the keyboard is on.
 pub var pointed: Cell? = none
@@ -42,6 +46,8 @@ pub live preview = @options.first_where(turn => turn.push.to == @pointed)
 fn saved_bout() -> Bout {
   Bout.replay(@saved.found else Record { setup: Setup { seed: new_seed() } })
 }
+
+fn save() { @saved.set(@bout.record()) }
 
 fn new_seed() -> Int { Random.below(1_000_000) }
 
@@ -72,18 +78,44 @@ pub fn choose(cell: Cell) {
   if option_at(cell) is some(turn) {
     make_push(turn.push)
   } else {
-    @selected = if @selected != cell and can_select(cell) { cell } else { none }
+    is_new = @selected != cell and can_select(cell)
+    let_go()
+    if is_new { @selected = cell }
   }
 }
 
 pub fn point_at(cell: Cell?) { @pointed = cell }
 
-pub fn let_go() { @selected = none }
+pub fn let_go() {
+  hint.stop()
+  @hinted = none
+  @selected = none
+}
+
+pub action hint() {
+  skip if running
+
+  if not @can_push { return }
+  push = await find_push(hint_depth) else return
+  @hinted = push
+  @selected = push.from
+  @pointed = push.to
+}
+
+pub fn undo() {
+  show(@bout.undone())
+  save()
+}
+
+pub fn start(rival: Rival, first: Side) {
+  show(Bout(Setup { seed: new_seed(), rival, first }))
+  save()
+}
 
 fn make_push(push: Push) {
   if not @bout.play(push) { return }
   let_go()
-  @saved.set(@bout.record())
+  save()
   play_out(@bout.turns.last()?.waves.size else 0)
 }
 

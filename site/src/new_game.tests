@@ -1,0 +1,46 @@
+import test_tabs { becomes_true, css, wait }
+import ./visits { advice_on, headline, open_game, past, scores, square, start_push }
+
+with test_tabs
+
+test "a new game can have another rival, who pushes first" {
+  tab = open_game(pushes: "E3-E2")
+  start_push(tab, "D4-D5")
+  for control in ["New game", "Haumea", "Teal pushes first", "Start"] { tab.click(control) }
+  expect headline(tab) == "Haumea is thinking…"
+  expect becomes_true(10s, () => headline(tab) == "Your push")
+  expect past(tab).size == 1 and tab.is_disabled("Undo")
+  expect scores(tab) == "You 7 aboard, Haumea 7 aboard"
+}
+
+test "Cancel leaves the game as it was" {
+  tab = open_game(pushes: "E3-E2")
+  for control in ["New game", "Pebble", "Cancel"] { tab.click(control) }
+  expect headline(tab) == "Teal to push" and past(tab) == ["Gold E3 → E2"]
+}
+
+test "a game is won by a chain of waves, and another can begin" {
+  tab = open_game(pushes: "E4-E5 B2-B1 E5-S B1-C1 E2-E3")
+  tab.click(square("D4"))
+  tab.hover(square("D3"))
+
+  // That leaves 2 × 1 + 3 × 3 + 2 × 3 + 2 × 3 of boulders, and 84 of ice.
+  expect advice_on(tab)
+    == "D4 → D3 flings off 2 teal in 2 waves. The total ends on 107, which is Whirling. Gold wins."
+  expect tab.count(css(".doomed")) == 2 and tab.has_text(square("B4"), "×")
+  tab.click(square("D3"))
+  wait(1500ms)
+  expect scores(tab) == "Gold 3 aboard, Teal 3 aboard" and not tab.is_visible("Play again")
+  wait(2s)
+  expect headline(tab) == "Gold is King of the Egg!" and tab.is_disabled("Hint")
+  expect tab.is_visible("Teal fell below three boulders first, so Gold wins.")
+  expect tab.count(css(".pips .teal.gone")) == 5 and tab.count(css(".chart .lost")) == 6
+  tab.click("Play again")
+  expect headline(tab) == "Gold to push" and scores(tab) == "Gold 7 aboard, Teal 7 aboard"
+}
+
+test "a drawn game says why" {
+  tab = open_game(pushes: "A2-B2 C3-C2 E4-E5 D4-D5 B2-B3 F4-F3")
+  expect headline(tab) == "It’s a draw"
+  expect tab.has_text(css(".ending"), "One wave took both sides below three")
+}
