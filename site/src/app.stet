@@ -1,16 +1,40 @@
 import icons { Icon }
+import widgets/shortcuts { Command }
 import ./chart { Chart }
 import ./commentary { Advice, Key, PastPushes }
 import ./gauge { Gauge }
 import ./new_game { Ending, NewGameDialog }
 import ./play
+import ./rules { RulesDialog }
 import ./scores { Scores }
 import ./stage { Stage }
 
+type Shortcut = undo | hint | new_game | rules
+
+const commands: List<Command<Shortcut>> = [
+  Command { id: :undo, label: "Undo", keys: "u" },
+  Command { id: :hint, label: "Hint", keys: "h" },
+  Command { id: :new_game, label: "New game", keys: "n" },
+  Command { id: :rules, label: "Rules", keys: "?" },
+]
+
+var listener = shortcuts.Listener()
 var is_choosing_rival = false
+var is_reading_rules = false
+
+fn press_key(event: KeyEvent) {
+  if event.key == "Escape" { play.let_go() }
+  shortcut = @listener.press(event, commands) else return
+  match shortcut {
+    :undo => play.undo()
+    :hint => play.hint()
+    :new_game => @is_choosing_rival = true
+    :rules => @is_reading_rules = true
+  }
+}
 
 view Page() {
-  <main class="dark" on.keydown.escape={play.let_go()}>
+  <main class="dark" on.keydown={press_key(event)}>
     <header>
       <h1>"King of the Spinning Egg"</h1>
       <Toolbar/>
@@ -28,6 +52,11 @@ view Page() {
       <PastPushes/>
     </aside>
     if @is_choosing_rival { <NewGameDialog on.close={@is_choosing_rival = false}/> }
+    if @is_reading_rules {
+      <RulesDialog on.close={@is_reading_rules = false}>
+        <shortcuts.Sheet commands={commands}/>
+      </RulesDialog>
+    }
   </main>
 }
 
@@ -38,6 +67,9 @@ view Toolbar() {
     </button>
     <button class="ghost" disabled={not play.can_push} on.click={play.hint()}>
       <Icon name={icons.lightbulb}/>"Hint"
+    </button>
+    <button class="ghost" on.click={@is_reading_rules = true}>
+      <Icon name={icons.book_open}/>"Rules"
     </button>
     <button on.click={@is_choosing_rival = true}>"New game"</button>
   </div>

@@ -115,3 +115,14 @@ test "a hint points out a push, and doesn't make it" {
   wait(500ms)
   expect headline(tab) == "Teal to push" and tab.count(css(".hinted")) == 0
 }
+
+test "the shortcuts work, but not from behind the rules" {
+  tab = open_game(pushes: "E3-E2")
+  tab.press("?")
+  expect tab.is_visible("How to play")
+  tab.press("u")
+  tab.click("Got it")
+  expect headline(tab) == "Teal to push" and not tab.is_visible("How to play")
+  tab.press("u")
+  expect headline(tab) == "Gold to push"
+}

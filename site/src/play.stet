@@ -103,6 +103,7 @@ pub action hint() {
 }
 
 pub fn undo() {
+  if not @bout.can_undo() { return }
   show(@bout.undone())
   save()
 }

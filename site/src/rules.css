@@ -1,0 +1,4 @@
+.rules { width: min(40rem, 100vw - 2rem) }
+h2 { outline: none }
+ol { display: grid; gap: 0.6rem; margin: 0.8rem 0; padding: 0; list-style: none }
+strong { color: #fbbd37 }

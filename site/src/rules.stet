@@ -1,0 +1,47 @@
+// How to play.
+import widgets/dialog
+import ./spin { Band, band_width }
+
+// `children` is the list of keyboard shortcuts.
+pub view RulesDialog(on.close, children: view()) {
+  <dialog.Dialog class="rules" aria-label="How to play" on.close={on.close()}>
+    <h2 tabindex="-1" autofocus>"How to play"</h2>
+    <ol>
+      <Rule title="Push.">
+        "On your turn, move one of your boulders to a neighboring cell, on the planet or on the "
+        "map. Its number is its weight."
+      </Rule>
+      <Rule title="Spin.">
+        "Each boulder adds its weight × its distance from the axis to the total. Distances run "
+        "from 0 on a pole to 6 on a tip. A lower total is a faster spin, as when a skater pulls in "
+        "her arms. The first band ends below {Band.drifting.floor}, and another every {band_width}."
+      </Rule>
+      <Rule title="Fling.">
+        "All loose boulders further out than the band’s limit fly off together. That lowers the "
+        "total, which may set off another wave."
+      </Rule>
+      <Rule title="Stack.">
+        "Push onto any single boulder to make a stack of two, which holds at a distance of one "
+        "more than the limit. The boulder underneath is pinned until the top one leaves."
+      </Rule>
+      <Rule title="Hurry.">
+        "The polar ice counts toward the total too, and each push boils off 1. You have to push "
+        "if you can."
+      </Rule>
+      <Rule title="Win.">
+        "Be the last side with three boulders aboard. If one wave takes both sides below three, "
+        "it’s a draw."
+      </Rule>
+    </ol>
+    <details>
+      <summary>"Keyboard"</summary>
+      <p>"On the map, the arrow keys move, Enter picks or pushes, and Escape lets go."</p>
+      children()
+    </details>
+    <footer><button type="button" class="primary" on.click={on.close()}>"Got it"</button></footer>
+  </dialog.Dialog>
+}
+
+view Rule(title: Str, children: view()) {
+  <li><strong>{title}</strong> " " children()</li>
+}
