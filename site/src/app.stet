@@ -7,6 +7,7 @@ import ./new_game { Ending, NewGameDialog }
 import ./play
 import ./rules { RulesDialog }
 import ./scores { Scores }
+import ./sound
 import ./stage { Stage }
 
 type Shortcut = undo | hint | new_game | rules
@@ -34,7 +35,7 @@ fn press_key(event: KeyEvent) {
 }
 
 view Page() {
-  <main class="dark" on.keydown={press_key(event)}>
+  <main class="dark" on.keydown={press_key(event)} on.click={sound.wake()}>
     <header>
       <h1>"King of the Spinning Egg"</h1>
       <Toolbar/>
@@ -70,6 +71,13 @@ view Toolbar() {
     </button>
     <button class="ghost" on.click={@is_reading_rules = true}>
       <Icon name={icons.book_open}/>"Rules"
+    </button>
+    <button
+      class="ghost icon"
+      aria-label={if sound.is_on { "Mute" } else { "Unmute" }}
+      on.click={sound.toggle()}
+    >
+      <Icon name={if sound.is_on { icons.volume_2 } else { icons.volume_x }}/>
     </button>
     <button on.click={@is_choosing_rival = true}>"New game"</button>
   </div>

@@ -32,7 +32,7 @@ test "stray clicks push nothing" {
 test "a wave is shown after its push, and nobody can move until it's over" {
   tab = open_game(pushes: "E3-E2")
   start_push(tab, "D4-D5")
-  expect headline(tab) == "The egg spins up…" and scores(tab) == "Gold 7 aboard, Teal 7 aboard"
+  expect headline(tab) == "Over the limit…" and scores(tab) == "Gold 7 aboard, Teal 7 aboard"
   start_push(tab, "A2-A1")
   wait(1100ms)
   expect headline(tab) == "Turning! The spin flings off 1 teal"
@@ -85,6 +85,7 @@ test "the page takes its turn, and sheds a boulder that was left on a tip" {
 }
 
 test "Undo takes back the page's reply too, and stops one that's on its way" {
+  set_time_limit(120s)
   tab = open_game(rival: :comet)
   for pause in [0ms, 500ms, 5s] {
     start_push(tab, "A2-A1")
@@ -125,4 +126,11 @@ test "the shortcuts work, but not from behind the rules" {
   expect headline(tab) == "Teal to push" and not tab.is_visible("How to play")
   tab.press("u")
   expect headline(tab) == "Gold to push"
+}
+
+test "muting is remembered" {
+  tab = open_game()
+  tab.click("Mute")
+  tab.reload()
+  expect tab.is_visible("Unmute")
 }

@@ -9,6 +9,7 @@ import ./pile { Boulder, Side }
 import ./planet { Planet, Push, Wave }
 import ./rival { Rival }
 import ./search
+import ./sound
 
 const hint_depth = 4
 
@@ -117,7 +118,7 @@ fn make_push(push: Push) {
   if not @bout.play(push) { return }
   let_go()
   save()
-  play_out(@bout.turns.last()?.waves.size else 0)
+  play_out()
 }
 
 task reply {
@@ -136,15 +137,21 @@ fn find_push(depth: Int) -> Push? {
   found else search.best_push(game, depth, seed)
 }
 
-action play_out(wave_count: Int) {
+action play_out() {
   restart if running
 
-  for count in 0..=wave_count {
-    @waves_shown = count
-    await sleep(if wave_count == 0 { rolling_time } else { wave_time })
+  turn = @bout.turns.last() else return
+  @waves_shown = 0
+  if turn.pushed.pile(turn.push.to).top() is some(moved) { sound.thud(moved.weight) }
+  await sleep(if turn.waves.is_empty() { rolling_time } else { wave_time })
+  for number, wave in turn.waves {
+    @waves_shown = number + 1
+    sound.whistle(wave.band)
+    await sleep(wave_time)
   }
 
   @waves_shown = none
+  if turn.after.mover() is none { sound.fanfare() }
 }
 
 fn show(take other: Bout) {

@@ -7,7 +7,7 @@ import ./words
 live headline = if play.shown_wave() is some(wave) {
   words.wave(wave)
 } else if play.is_playing_out {
-  if play.planet.slipping().is_empty() { "Rolling…" } else { "The egg spins up…" }
+  if play.planet.slipping().is_empty() { "Rolling…" } else { "Over the limit…" }
 } else {
   words.standing(play.bout.game.standing, play.bout.setup.rival)
 }
