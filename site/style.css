@@ -26,12 +26,26 @@ main {
 }
 
 main > header { grid-area: header; display: flex; flex-wrap: wrap; align-items: center; justify-content: space-between; gap: 0.3rem 1rem }
+h1, p { margin: 0 }
+dialog { background: #1a1640; border-color: var(--line) }
+button:not(.primary, .ghost, .plain) { background: #352e6b }
+button:not(.primary, .plain, :disabled):hover { background: #453c88 }
 h1 { font-size: 1.55rem; font-weight: 600; color: #f3ecd9 }
 .tools { display: flex; gap: 0.25rem }
 aside { grid-area: aside; display: flex; flex-direction: column; gap: 0.6rem }
 
 .sky { grid-area: sky; position: relative }
-.sky canvas { position: absolute; inset: 0; width: 100%; height: 100%; touch-action: pan-y pinch-zoom; cursor: grab }
+
+.sky canvas {
+  position: absolute;
+  inset: 0;
+  width: 100%;
+  height: 100%;
+  mask: linear-gradient(transparent, black 4% 96%, transparent);
+  touch-action: pan-y pinch-zoom;
+  cursor: grab;
+}
+
 .sky canvas.inviting { cursor: pointer }
 
 /* The map and its key share these. */
@@ -66,7 +80,7 @@ aside { grid-area: aside; display: flex; flex-direction: column; gap: 0.6rem }
 
 @media (max-width: 900px) {
   main {
-    grid-template: "header" "scores" "sky" min(62vw, 46dvh) "gauge" "aside" 1fr / minmax(0, 1fr);
+    grid-template: "header" "scores" "sky" min(56vw, 40dvh) "gauge" "aside" 1fr / minmax(0, 1fr);
     gap: 0.4rem;
     padding: 0.6rem 0.7rem 1rem;
     background: radial-gradient(circle at 50% 300px, #221b54, #0a0920 420px);

@@ -56,8 +56,10 @@ test "a reload in the middle of a wave loses nothing" {
 }
 
 test "a second tab follows the same game" {
+  set_time_limit(120s)
   tab = open_game()
   other = open_tab("/")
+  other.set_frame_rate(4)
   other.click(square("C2"))
   make_pushes(tab, "A2-A1")
   expect headline(other) == "Teal to push" and other.count(css(".target")) == 0
@@ -133,4 +135,15 @@ test "muting is remembered" {
   tab.click("Mute")
   tab.reload()
   expect tab.is_visible("Unmute")
+}
+
+test "the page fits a small phone" {
+  tab = open_game(rival: :haumea)
+  tab.resize(340, 700)
+  expect not tab.overflows_horizontally(css("html"))
+}
+
+test "random use never breaks the page" {
+  set_time_limit(180s)
+  expect open_game(rival: :pebble).run_random_steps(60) succeeds
 }

@@ -27,7 +27,7 @@
 .reached { box-shadow: inset 0 0 0 1px #ffffff70 }
 .target { box-shadow: inset 0 0 0 2px #d9d2ff, inset 0 0 18px #b9adff70 }
 .hinted { box-shadow: inset 0 0 0 3px #9dff8a, 0 0 14px #9dff8a }
-.square[aria-pressed="true"] { background: #efeaff; --dim: #1a1433 }
+.square[aria-pressed="true"] { background: #7565d8; box-shadow: inset 0 0 0 3px white; --dim: white }
 
 /* Marks the cell that the last push came from. */
 .left::before {
@@ -41,7 +41,7 @@
 .left.target::before { content: none }
 .distance, .name { position: absolute; top: 2px; font-size: 0.7rem; color: var(--dim) }
 .distance { left: 5px }
-.name { right: 8px }
+.name { left: 22px }
 .risk { position: absolute; top: 3px; right: 3px }
 
 .pile { display: flex; flex-direction: column-reverse; align-items: center }
@@ -52,3 +52,7 @@
 .outcome > * { padding: 0 3px; border-radius: 4px; font-size: 0.68rem; line-height: 1.25 }
 .outcome span { background: #0a0920d0; color: white }
 .outcome b { background: var(--side); color: #1a1433; box-shadow: 0 0 0 1px #0a0920 }
+
+@media (max-width: 560px) {
+  .chart { --row: 46px; gap: 2px }
+}

@@ -11,8 +11,14 @@ live advice = if play.preview is some(turn) {
 } else if play.bout.turns.last() is some(last) and last.after.mover() == last.side {
   "{last.side.other().title} has no boulder that can move, so {last.side.title} pushes again."
 } else {
-  "Pick a boulder and push it. Weight near the poles speeds the spin, which flings off "
-    + "outer boulders. The last side with three aboard wins."
+  prompt = if play.can_push and play.bout.game.mover() is some(side) {
+    "Pick a {side.name} boulder. "
+  } else {
+    ""
+  }
+
+  "{prompt}Weight near the poles speeds the spin, which flings off outer boulders. "
+    + "The last side with three aboard wins."
 }
 
 pub view Advice() {

@@ -20,3 +20,5 @@
 @media (max-width: 560px) {
   .ending { gap: 0.5rem; padding: 0.4rem 0.6rem; font-size: 0.8rem }
 }
+
+label strong { display: block }

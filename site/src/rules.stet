@@ -14,7 +14,8 @@ pub view RulesDialog(on.close, children: view()) {
       <Rule title="Spin.">
         "Each boulder adds its weight × its distance from the axis to the total. Distances run "
         "from 0 on a pole to 6 on a tip. A lower total is a faster spin, as when a skater pulls in "
-        "her arms. The first band ends below {Band.drifting.floor}, and another every {band_width}."
+        "her arms. The spin goes up a band when the total falls below {Band.drifting.floor}, and again "
+        "with every {band_width} after that."
       </Rule>
       <Rule title="Fling.">
         "All loose boulders further out than the band’s limit fly off together. That lowers the "

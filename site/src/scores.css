@@ -1,5 +1,5 @@
 .scores { grid-area: scores; display: grid; grid-template-columns: auto 1fr auto; gap: 0.5rem 1rem; align-items: center }
-h2 { font: 500 1.35rem/1.15 var(--font-heading); text-align: center; text-wrap: balance }
+h2 { margin: 0; font: 500 1.35rem/1.15 var(--font-heading); text-align: center; text-wrap: balance }
 
 .score { padding: 0.5rem 0.8rem 0.65rem; border: 1px solid var(--line); border-radius: 12px; background: var(--panel); transition: 0.3s }
 .moving { border-color: var(--side); box-shadow: 0 0 22px -8px var(--side) }
@@ -11,6 +11,7 @@ strong { color: var(--side) }
 
 @media (max-width: 560px) {
   .scores { grid-template-columns: 1fr 1fr }
+  .score { padding: 0.2rem 0.7rem 0.45rem }
   .pips { font-size: 7px }
-  h2 { grid-area: 2 / 1 / 3 / 3; height: 2.3em; align-content: center; font-size: 1.05rem }
+  h2 { grid-area: 2 / 1 / 3 / 3; height: 1.2em; font-size: 1rem }
 }

@@ -12,11 +12,16 @@ import ./play
 // In pixels. A press that moves less than this is a click.
 const shortest_drag = 8.0
 
+// In milliseconds. The planet turns to a boulder that's clicked, so the second half of a double
+// click would land on some other cell.
+const double_click_time = 350.0
+
 data Press { pointer: Int, x: F64, y: F64, cell: Cell?, is_drag: Bool = false }
 
 var scene = Scene {}
 var press: Press? = none
 var is_hovering = false
+var last_click_time = -double_click_time
 
 live gaze: Gaze = if @press is not none {
   :riding
@@ -113,7 +118,8 @@ fn end_press(event: PointerEvent) {
   held = @press else return
   if held.pointer != event.id { return }
   @press = none
-  if held.is_drag { return }
+  if held.is_drag or event.time_stamp - @last_click_time < double_click_time { return }
+  @last_click_time = event.time_stamp
   if held.cell is some(cell) { play.choose(cell) } else { play.let_go() }
 }
 

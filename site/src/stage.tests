@@ -3,10 +3,10 @@ import ./visits { headline, open_game, past, square }
 
 with test_tabs
 
-// These measure from the middle of the canvas, as shares of its height.
+// These measure in pixels from the middle of the canvas.
 fn place(tab: BrowserTab, right: F64, down: F64) -> (F64, F64) {
   box = tab.bounding_box(css("canvas"))
-  (box.width / 2.0 + right * box.height, box.height * (0.5 + down))
+  (box.width / 2.0 + right, box.height / 2.0 + down)
 }
 
 fn color(tab: BrowserTab, right: F64, down: F64) -> TestColor {
@@ -33,7 +33,7 @@ fn face(tab: BrowserTab, name: Str) {
 test "the planet turns to the selected boulder, and shows its neighbors as the map does" {
   tab = open_game()
   face(tab, "F3")
-  (west, middle, east) = (color(tab, -0.39, 0.02), color(tab, 0.0, 0.06), color(tab, 0.36, 0.0))
+  (west, middle, east) = (color(tab, -217.0, 10.0), color(tab, -25.0, 21.0), color(tab, 183.0, 8.0))
   expect west.r > west.b + 80 and middle.r > middle.b + 80
   expect east.g > east.r + 60
 }
@@ -41,13 +41,18 @@ test "the planet turns to the selected boulder, and shows its neighbors as the m
 test "a boulder can be picked and pushed on the planet itself" {
   tab = open_game()
   face(tab, "F3")
-  click(tab, 0.0, 0.04)
+  click(tab, 0.0, 21.0)
   expect tab.count(css(".target")) == 0
 
   // It keeps still for as long as the pointer is on it.
   wait(5s)
-  click(tab, 0.0, 0.04)
-  click(tab, 0.0, -0.16)
+  click(tab, 0.0, 21.0)
+
+  // A click that comes at once is the rest of a double click.
+  click(tab, 0.0, -84.0)
+  wait(1s)
+  expect headline(tab) == "Gold to push"
+  click(tab, 0.0, -84.0)
   wait(1s)
   expect past(tab) == ["Gold F3 → F2"]
 }
@@ -55,20 +60,20 @@ test "a boulder can be picked and pushed on the planet itself" {
 test "a drag turns the planet, and pushes nothing" {
   tab = open_game()
   face(tab, "F3")
-  point(tab, 0.0, -0.16)
+  point(tab, 0.0, -84.0)
   tab.pointer_down()
-  point(tab, -0.38, -0.16)
+  point(tab, -200.0, -84.0)
   tab.pointer_up()
   tab.press("escape")
   expect headline(tab) == "Gold to push"
-  click(tab, 0.0, -0.16)
+  click(tab, 0.0, -84.0)
   expect tab.attribute(square("A2"), "aria-pressed") == "true"
 }
 
 test "an interrupted touch pushes nothing, and the next touch works" {
   tab = open_game()
   face(tab, "F3")
-  (x, y) = place(tab, 0.0, -0.16)
+  (x, y) = place(tab, 0.0, -84.0)
   tab.finger_down(css("canvas"), x, y)
   tab.cancel_touch()
   expect headline(tab) == "Gold to push"

@@ -50,8 +50,12 @@ fn cell_of(ground: Vector) -> Cell {
   grid.cell_at(row, (ground.longitude() / column_width + 1.5).floor().to_int_clamped(-6, 6))
 }
 
-// Pixels for each unit of space. This leaves room for the ring round the planet.
-pub fn Globe.scale(self) -> F64 { min(@width / 4.1, @height / 2.75) }
+// Pixels for each unit of space. This leaves room for the ring, and for the tips when the planet is
+// seen from above.
+pub fn Globe.scale(self) -> F64 {
+  tip_height = @radii().x * @tilt.sin().abs()
+  min(@width / 4.1, @height / max(2.75, 2.0 * tip_height + 0.8))
+}
 
 pub fn Globe.radii(self) -> Vector {
   Vector { x: 1.2 + 0.55 * @stretch, y: 1.0 - 0.34 * @stretch, z: 1.02 - 0.08 * @stretch }

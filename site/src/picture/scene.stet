@@ -113,7 +113,7 @@ fn Scene.sprite(self, rock: Rock, globe: Globe, planet: Planet) -> Sprite {
 
       // Seen from straight above, the top of a stack would hide the boulder that it pins.
       if planet.pile(cell) is :stack(_, over) {
-        shift = 0.6 * sprite.radius * max(middle(cell).dot(globe.front()), 0.0)
+        shift = 1.6 * sprite.radius * max(middle(cell).dot(globe.front()) - 0.6, 0.0)
         sprite.at.y += if (over == rock.boulder) == (point.y > -0.2) { -shift } else { shift }
       }
     }
