@@ -49,6 +49,15 @@ pub fn Game.turn(self, push: Push) -> Turn? {
     }
   }
 
+  // It's a draw only if a single wave took both sides out.
+  claim if result is some(turn) and turn.after.standing == :drawn {
+    any number, wave in turn.waves {
+      wave.after.aboard(:gold) < 3
+        and wave.after.aboard(:teal) < 3
+        and (number == 0 or are_both_in(turn.waves[number - 1].after))
+    }
+  }
+
   side = try @mover()
   if not @planet.allows(side, push) { return none }
   pushed = @planet.pushed(side, push)

@@ -25,6 +25,12 @@ pub fn Patch.flies_in(self, band: Band) -> Bool {
   }
 }
 
+pub proof fn stacks_and_inner_cells_are_safer(safe: Patch, lost: Patch, band: Band) {
+  require safe.pile != :empty and not safe.flies_in(band) and lost.flies_in(band)
+  claim grid.distance(lost.cell) > grid.distance(safe.cell)
+    or (safe.pile.is_stack() and not lost.pile.is_stack())
+}
+
 // What a cell can hold in a band.
 pub type Footing = firm | stacks_only | lost
 
