@@ -35,7 +35,7 @@ fn press_key(event: KeyEvent) {
 }
 
 view Page() {
-  <main class="dark" on.keydown={press_key(event)} on.click={sound.wake()}>
+  <main class="dark" on.keydown={press_key(event)}>
     <header>
       <h1>"King of the Spinning Egg"</h1>
       <Toolbar/>

@@ -76,6 +76,7 @@ pub fn can_select(cell: Cell) -> Bool {
 
 // A click on a cell pushes the selected boulder there, or selects another, or lets go.
 pub fn choose(cell: Cell) {
+  sound.wake()
   if option_at(cell) is some(turn) {
     make_push(turn.push)
   } else {

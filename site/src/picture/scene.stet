@@ -84,12 +84,13 @@ pub fn Scene.drag(edit self, right: F64, down: F64) {
 // A boulder counts as part of its cell, even where it sticks out over another.
 pub fn Scene.cell_under(self, globe: Globe, planet: Planet, x: F64, y: F64) -> Cell? {
   ground = globe.cell_under(x, y)
-  hit = @sprites(globe, planet).last_where(sprite => {
+  sprites = @sprites(globe, planet)
+  hit = sprites.find_last_where(sprite => {
     is_showing = sprite.cell is not none and (sprite.is_near or ground is none)
     is_showing and (sprite.at.x - x).hypot(sprite.at.y - y) <= sprite.radius
   })
 
-  if hit is some(sprite) { sprite.cell } else { ground }
+  if hit is some(index) { sprites[index].cell } else { ground }
 }
 
 // The boulders, from the furthest to the nearest.
