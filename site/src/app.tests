@@ -147,3 +147,19 @@ test "random use never breaks the page" {
   set_time_limit(180s)
   expect open_game(rival: :pebble).run_random_steps(60) succeeds
 }
+
+test "a wave that's undone before it starts is never shown" {
+  tab = open_game(pushes: "E3-E2")
+  start_push(tab, "D4-D5")
+  tab.click("Undo")
+  wait(1500ms)
+  expect headline(tab) == "Teal to push"
+}
+
+test "a hint doesn't outlast the position that it was for" {
+  tab = open_game(pushes: "E3-E2")
+  tab.click("Hint")
+  tab.click("Undo")
+  wait(2s)
+  expect tab.count(css(".hinted")) == 0
+}

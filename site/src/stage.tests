@@ -82,3 +82,10 @@ test "an interrupted touch pushes nothing, and the next touch works" {
   wait(1s)
   expect past(tab) == ["Gold F3 → F2"]
 }
+
+test "a tip turns red once it's over the limit, and the ground beside it doesn't" {
+  tab = open_game(pushes: "E3-E2 D4-D5")
+  face(tab, "E4")
+  (tip, flank) = (color(tab, 0.0, -110.0), color(tab, 150.0, 40.0))
+  expect tip.r > tip.b and flank.r < flank.b
+}
