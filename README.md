@@ -50,7 +50,7 @@ The brief leaves ties and stalling open. The draw and the ice are this page's an
 
 - The numbers themselves: the distances, which cells are neighbors, the limits and the deal. Random
   games are compared with a separate, plain model of the physics.
-- That the side to push always has a push, is offered all of them, and otherwise misses its turn.
+- That the side to push has a push and is offered all of them, and that a side with none is skipped.
 - The page's play. It sees a push only through the proved rules, so it follows each wave to the end.
   Its choices are compared with a search that prunes nothing, to three pushes ahead, and tried on
   positions where a later wave would cost it boulders of its own.
@@ -70,5 +70,5 @@ It's all in site/src.
 | picture/ | The planet's geometry, motion and paint |
 | sketches.tests, visits.tests | Helpers for tests |
 
-The page uses Stet's look, icons, dialog and shortcuts. It leaves out extra/undo, because a game is
-saved as its pushes, and playing fewer of them back gives an Undo that also outlasts a reload.
+The page uses Stet's look, icons, dialog, shortcuts and gestures. It leaves out extra/undo, because a
+game is saved as its pushes, and playing fewer of them back gives an Undo that outlasts a reload.

@@ -1,29 +1,21 @@
 // The canvas on which the planet spins.
 import browser
+import extra/gestures
 import ./grid { Cell }
 import ./picture/boulders
-import ./picture/ground
 import ./picture/drawing { Pen }
+import ./picture/ground
 import ./picture/marks
 import ./picture/scene { Gaze, Scene, Sprite }
 import ./picture/sky
 import ./play
 
-// In pixels. A press that moves less than this is a click.
-const shortest_drag = 8.0
-
-// In milliseconds. The planet turns to a boulder that's clicked, so the second half of a double
-// click would land on some other cell.
-const double_click_time = 350.0
-
-data Press { pointer: Int, x: F64, y: F64, cell: Cell?, is_drag: Bool = false }
-
 var scene = Scene {}
-var press: Press? = none
+var pointers = gestures.Pointers()
+var taps = gestures.Taps()
 var is_hovering = false
-var last_click_time = -double_click_time
 
-live gaze: Gaze = if @press is not none {
+live gaze: Gaze = if @pointers.count() > 0 {
   :riding
 } else if play.selected is some(cell) {
   :facing(cell)
@@ -96,31 +88,18 @@ fn hover(cell: Cell?) {
   play.point_at(cell)
 }
 
-fn begin_press(event: PointerEvent) {
-  if event.button != 0 { return }
-  @press = Press { pointer: event.id, x: event.x, y: event.y, cell: cell_under(event) }
-}
-
 fn move_pointer(event: PointerEvent) {
-  held = @press else {
-    hover(cell_under(event))
-    return
-  }
-
-  (right, down) = (event.x - held.x, event.y - held.y)
-  if held.pointer != event.id or (not held.is_drag and right.hypot(down) < shortest_drag) { return }
+  if @pointers.count() == 0 { hover(cell_under(event)) }
+  motion = @pointers.move(event) else return
   scale = @scene.globe(event.width, event.height).scale()
-  @scene.drag(right / scale, down / scale)
-  @press = Press { ..held, x: event.x, y: event.y, is_drag: true }
+  @scene.drag(motion.dx / scale, motion.dy / scale)
 }
 
-fn end_press(event: PointerEvent) {
-  held = @press else return
-  if held.pointer != event.id { return }
-  @press = none
-  if held.is_drag or event.time_stamp - @last_click_time < double_click_time { return }
-  @last_click_time = event.time_stamp
-  if held.cell is some(cell) { play.choose(cell) } else { play.let_go() }
+// The planet turns to a boulder that's clicked, so the second half of a double click is ignored. It
+// would land on some other cell.
+fn lift_pointer(event: PointerEvent) {
+  if not @pointers.lift(event) or @taps.is_double(event) { return }
+  if cell_under(event) is some(cell) { play.choose(cell) } else { play.let_go() }
 }
 
 pub view Stage() {
@@ -131,10 +110,10 @@ pub view Stage() {
       play.pointed is some(cell) and (play.can_select(cell) or play.preview is not none)
     }
     on.mount={await animate(element)}
-    on.pointerdown={begin_press(event)}
+    on.pointerdown={if event.button == 0 { @pointers.press(event) }}
     on.pointermove={move_pointer(event)}
-    on.pointerup={end_press(event)}
-    on.pointercancel={@press = none}
+    on.pointerup={lift_pointer(event)}
+    on.pointercancel={@pointers.cancel(event)}
     on.pointerleave={hover(none)}
   ></canvas>
 }

@@ -48,10 +48,9 @@ test "a boulder can be picked and pushed on the planet itself" {
   wait(5s)
   click(tab, 0.0, 21.0)
 
-  // A click that comes at once is the rest of a double click.
-  click(tab, 0.0, -84.0)
-  wait(1s)
-  expect headline(tab) == "Gold to push"
+  // The second half of a double click does nothing.
+  click(tab, 0.0, 21.0)
+  expect tab.attribute(square("F3"), "aria-pressed") == "true"
   click(tab, 0.0, -84.0)
   wait(1s)
   expect past(tab) == ["Gold F3 → F2"]
