@@ -15,5 +15,7 @@ proof fn nothing_holds_without_ice(planet: Planet) {
 
   furthest = max(planet.band().limit + 1, 0)
   sum_le(planet.patches, patch => patch.share(), patch => furthest * patch.pile.weight())
+
+  // A step further out adds at most 24 to the total, but the band that allows it needs 25 more.
   prove planet.band() == :breakup
 }
