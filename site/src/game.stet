@@ -1,4 +1,5 @@
 // Taking turns, and winning.
+import ./gridlock
 import ./pile { Boulder, Side }
 import ./planet { Planet, Push, Wave }
 
@@ -11,6 +12,8 @@ pub type Game { pub readonly planet: Planet, pub readonly standing: Standing }
   // Between turns nothing is over the limit, and nobody plays on against a side that's out.
   claim @planet.is_at_rest()
   claim (@standing is :to_push(_)) == (is_in(@planet, :gold) and is_in(@planet, :teal))
+  // The game never waits for a side that has no push.
+  claim if @standing is :to_push(side) { @planet.has_a_push(side) }
 
 // A push, the planet just after it, the waves that it set off, and the game that's left.
 pub data Turn { side: Side, push: Push, pushed: Planet, waves: List<Wave>, after: Game }
@@ -22,20 +25,27 @@ fn are_both_in(planet: Planet) -> Bool { is_in(planet, :gold) and is_in(planet, 
 // It's none if a boulder is already over the limit, or a side is already out.
 pub fn Game.of(planet: Planet, first: Side) -> Game? {
   if not planet.slipping().is_empty() or not are_both_in(planet) { return none }
-  Game { planet, standing: :to_push(first) }
+  Game { planet, standing: :to_push(next_side(planet, first.other())) }
 }
 
 pub fn Game.mover(self) -> Side? {
   if @standing is :to_push(side) { side } else { none }
 }
 
+pub spec fn Game.allows(self, push: Push) -> Bool {
+  @mover() is some(side) and @planet.allows(side, push)
+}
+
 pub fn Game.pushes(self) -> List<Push> {
+  claim every push: Push { result.has(push) == @allows(push) }
+  claim result.is_empty() == (@mover() is none)
+
   if @mover() is some(side) { @planet.pushes(side) } else { [] }
 }
 
 // Follows a push to its end. It's none if the push isn't allowed.
 pub fn Game.turn(self, push: Push) -> Turn? {
-  claim (result is not none) == (@mover() is some(side) and @planet.allows(side, push))
+  claim (result is not none) == @allows(push)
   claim if result is some(turn) {
     turn.pushed == @planet.pushed(turn.side, push)
       and turn.waves == turn.pushed.waves()
@@ -75,6 +85,10 @@ pub fn Game.turn(self, push: Push) -> Turn? {
 
 // A side that has no push misses its turn.
 fn next_side(planet: Planet, last: Side) -> Side {
+  proved require are_both_in(planet)
+  claim planet.has_a_push(result)
+
+  proof gridlock.some_side_has_a_push(planet)
   if planet.pushes(last.other()).is_empty() { last } else { last.other() }
 }
 

@@ -14,6 +14,10 @@ test "a side whose boulders are all pinned misses its turn" {
   expect turn_of(game, "D1-C1").after.standing == :to_push(:gold)
 }
 
+test "a side that starts with all its boulders pinned misses the first turn" {
+  expect game_of("N:g3t3 A1:g3t3 A3:g3t3", 91, first: :gold).standing == :to_push(:teal)
+}
+
 test "a side that falls below three loses, even by its own push" {
   game = game_of("A1:g1 C1:g1 B3:g1 A5:t1 C5:t1 D5:t1", 164)
   over = turn_of(game, "A1-N").after

@@ -57,6 +57,12 @@ pub fn are_adjacent(a: Cell, b: Cell) -> Bool {
   }
 }
 
+pub proof fn no_neighbor_is_left_out(cell: Cell) {
+  claim every other: Cell {
+    if are_adjacent(cell, other) { neighbors[cell].has(other) }
+  }
+}
+
 // The cell that's straight through the planet's center from this one.
 pub fn opposite(cell: Cell) -> Cell {
   claim result != cell and distance(result) == distance(cell)

@@ -79,13 +79,30 @@ pub fn Planet.allows(self, side: Side, push: Push) -> Bool {
     and not @pile(push.to).is_stack()
 }
 
+pub spec fn Planet.has_a_push(self, side: Side) -> Bool {
+  any push: Push { @allows(side, push) }
+}
+
 pub fn Planet.pushes(self, side: Side) -> List<Push> {
   claim every push in result { @allows(side, push) }
+  claim every push: Push {
+    if @allows(side, push) { result.has(push) }
+  }
 
   var found = List<Push>()
-  for patch in @patches {
+  for done, patch in @patches {
+    invariant every push: Push {
+      if @allows(side, push) and push.from < done { found.has(push) }
+    }
+
     if patch.pile.top()?.side != side { continue }
-    for to in grid.neighbors[patch.cell] {
+    proof grid.no_neighbor_is_left_out(patch.cell)
+    for tried, to in grid.neighbors[patch.cell] {
+      invariant every push: Push {
+        is_tried = push.from == done and grid.neighbors[patch.cell][..tried].has(push.to)
+        if @allows(side, push) and (push.from < done or is_tried) { found.has(push) }
+      }
+
       push = Push { from: patch.cell, to }
       if @allows(side, push) { found.push(push) }
     }
