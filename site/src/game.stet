@@ -1,4 +1,5 @@
 // Taking turns, and winning.
+import ./ending
 import ./gridlock
 import ./pile { Boulder, Side }
 import ./planet { Planet, Push, Wave }
@@ -11,7 +12,7 @@ pub type Standing = to_push(Side) | won(Side) | drawn
 pub type Game { pub readonly planet: Planet, pub readonly standing: Standing }
   // Between turns nothing is over the limit, and nobody plays on against a side that's out.
   claim @planet.is_at_rest()
-  claim (@standing is :to_push(_)) == (is_in(@planet, :gold) and is_in(@planet, :teal))
+  claim (@standing is :to_push(_)) == (@planet.aboard(:gold) >= 3 and @planet.aboard(:teal) >= 3)
   // The game never waits for a side that has no push.
   claim if @standing is :to_push(side) { @planet.has_a_push(side) }
 
@@ -24,6 +25,11 @@ fn are_both_in(planet: Planet) -> Bool { is_in(planet, :gold) and is_in(planet, 
 
 // It's none if a boulder is already over the limit, or a side is already out.
 pub fn Game.of(planet: Planet, first: Side) -> Game? {
+  claim (result is not none) == (planet.is_at_rest() and are_both_in(planet))
+  claim if result is some(game) {
+    game.planet == planet and (game.mover() == first) == planet.has_a_push(first)
+  }
+
   if not planet.slipping().is_empty() or not are_both_in(planet) { return none }
   Game { planet, standing: :to_push(next_side(planet, first.other())) }
 }
@@ -46,10 +52,21 @@ pub fn Game.pushes(self) -> List<Push> {
 // Follows a push to its end. It's none if the push isn't allowed.
 pub fn Game.turn(self, push: Push) -> Turn? {
   claim (result is not none) == @allows(push)
+  claim if result is some(turn) { turn.side == @mover() and turn.push == push }
   claim if result is some(turn) {
     turn.pushed == @planet.pushed(turn.side, push)
       and turn.waves == turn.pushed.waves()
       and turn.after.planet == (turn.waves.last()?.after else turn.pushed)
+  }
+
+  // Each turn uses up one of the ice, so a game has no more turns than it had ice.
+  claim if result is some(turn) { turn.after.planet.ice == @planet.ice - 1 }
+
+  // The sides alternate, and one is skipped exactly when it has no push.
+  claim if result is some(turn) and turn.after.mover() is some(next) {
+    every waiting: Side {
+      if waiting != turn.side { (next == waiting) == turn.after.planet.has_a_push(waiting) }
+    }
   }
 
   // A side wins only if it still had three aboard when the other didn't.
@@ -68,6 +85,7 @@ pub fn Game.turn(self, push: Push) -> Turn? {
     }
   }
 
+  proof ending.a_game_is_over_before_the_ice_is_gone(self)
   side = try @mover()
   if not @planet.allows(side, push) { return none }
   pushed = @planet.pushed(side, push)

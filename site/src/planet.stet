@@ -142,6 +142,9 @@ pub fn Planet.pushed(self, side: Side, push: Push) -> Planet {
 // The piles that can't hold at the present spin.
 pub fn Planet.slipping(self) -> List<Patch> {
   claim result.is_empty() == @is_at_rest()
+  claim every patch: Patch {
+    result.has(patch) == (@patches.has(patch) and patch.flies_in(@band()))
+  }
 
   band = @band()
   @patches.filter(patch => patch.flies_in(band))
@@ -177,6 +180,7 @@ pub data Wave { band: Band, flung: List<Patch>, after: Planet }
 pub fn Planet.waves(self) -> List<Wave> {
   claim terminates
   claim (result.last()?.after else self).is_at_rest()
+  claim every wave in result { wave.after.ice == @ice }
   claim every number, wave in result {
     wave.follows(if number == 0 { self } else { result[number - 1].after })
   }
