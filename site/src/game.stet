@@ -2,7 +2,7 @@
 import ./ending
 import ./gridlock
 import ./pile { Boulder, Side }
-import ./planet { Planet, Push, Wave }
+import ./planet { Planet, Push, Wave, enough_ice_holds_everything }
 
 // A side is out as soon as it has fewer than this aboard.
 pub const fewest_aboard = 3
@@ -15,6 +15,8 @@ pub type Game { pub readonly planet: Planet, pub readonly standing: Standing }
   claim (@standing is :to_push(_)) == (@planet.aboard(:gold) >= 3 and @planet.aboard(:teal) >= 3)
   // The game never waits for a side that has no push.
   claim if @standing is :to_push(side) { @planet.has_a_push(side) }
+  // No game ends while the ice alone keeps the planet in its slowest band.
+  claim @standing is :to_push(_) or @planet.ice < 175
 
 // A push, the planet just after it, the waves that it set off, and the game that's left.
 pub data Turn { side: Side, push: Push, pushed: Planet, waves: List<Wave>, after: Game }
@@ -89,6 +91,7 @@ pub fn Game.turn(self, push: Push) -> Turn? {
   side = try @mover()
   if not @planet.allows(side, push) { return none }
   pushed = @planet.pushed(side, push)
+  proof enough_ice_holds_everything(pushed)
   waves = pushed.waves()
   planet = waves.last()?.after else pushed
   standing = if are_both_in(planet) {

@@ -73,6 +73,12 @@ pub spec fn Planet.is_at_rest(self) -> Bool {
   every patch in @patches { not patch.flies_in(@band()) }
 }
 
+pub proof fn enough_ice_holds_everything(planet: Planet) {
+  claim if planet.ice >= 175 { planet.is_at_rest() }
+
+  sum_bounds(planet.patches, patch => patch.share(), 0, 36)
+}
+
 pub fn Planet.allows(self, side: Side, push: Push) -> Bool {
   @pile(push.from).top()?.side == side
     and grid.are_adjacent(push.from, push.to)

@@ -21,11 +21,25 @@ const pin_cost = 5
 
 // The best push for the side to move, looking `depth` turns ahead. The seed chooses among equals.
 pub fn best_push(game: Game, depth: Int, seed: Int) -> Push? {
+  require depth > 0
+
+  // The page waits for this answer, so it would think forever without one.
+  claim terminates
+  claim never panics except ["deep recursion"]
+  claim (result is none) == (game.mover() is none)
+  claim if result is some(push) { game.allows(push) }
+
   var rng = random.new(seed)
   var pushes = game.pushes()
   rng.shuffle(edit pushes)
   var best: Push? = none, best_score = -beyond_any_score
-  for turn in promising_first(game, pushes) {
+  turns = promising_first(game, pushes)
+  prove if pushes.size > 0 { game.allows(pushes[0]) and game.turn(pushes[0]) is not none }
+  prove turns.is_empty() == (game.mover() is none)
+  for tried, turn in turns {
+    invariant (best is none) == (tried == 0)
+    invariant if tried == 0 { best_score == -beyond_any_score }
+
     score = score_turn(turn, depth - 1, best_score, beyond_any_score)
     if score > best_score { (best, best_score) = (turn.push, score) }
   }
@@ -36,6 +50,10 @@ pub fn best_push(game: Game, depth: Int, seed: Int) -> Push? {
 // What a turn is worth to the side that takes it, with `depth` more turns of best play. The answer
 // is exact only between `low` and `high`.
 fn score_turn(turn: Turn, depth: Int, low: Int, high: Int) -> Int {
+  proved require -beyond_any_score <= low < high <= beyond_any_score
+  claim -beyond_any_score < result < beyond_any_score
+  decreases (max(depth, 0), 1)
+
   next = turn.after.mover()
   if depth <= 0 or next is none { return appraise(turn.after, turn.side) }
   if next == turn.side { return score_game(turn.after, depth, low, high) }
@@ -43,6 +61,11 @@ fn score_turn(turn: Turn, depth: Int, low: Int, high: Int) -> Int {
 }
 
 fn score_game(game: Game, depth: Int, low: Int, high: Int) -> Int {
+  proved require -beyond_any_score <= low < high <= beyond_any_score
+  proved require depth > 0 and game.mover() is not none
+  claim -beyond_any_score < result < beyond_any_score
+  decreases (depth, 0)
+
   var best = low
   for turn in promising_first(game, game.pushes()) {
     best = max(best, score_turn(turn, depth - 1, best, high))
@@ -54,6 +77,11 @@ fn score_game(game: Game, depth: Int, low: Int, high: Int) -> Int {
 
 // Trying good turns first lets the search skip more of the bad ones.
 fn promising_first(game: Game, pushes: [Push]) -> List<Turn> {
+  claim every turn in result { game.turn(turn.push) == turn }
+  claim every push in pushes {
+    if game.turn(push) is some(turn) { result.has(turn) }
+  }
+
   var turns = pushes.filter_map(push => game.turn(push))
   turns.sort_by(turn => -appraise(turn.after, turn.side))
   turns
@@ -61,6 +89,9 @@ fn promising_first(game: Game, pushes: [Push]) -> List<Turn> {
 
 // More ice means an earlier end, so the search hurries to a win and puts off a loss.
 fn appraise(game: Game, side: Side) -> Int {
+  claim -beyond_any_score < result < beyond_any_score
+
+  proof sum_bounds(game.planet.patches, patch => appraise_patch(patch, side), -300, 300)
   match game.standing {
     :won(winner) => sign(winner, side) * (win_score + game.planet.ice)
     :drawn => 0
