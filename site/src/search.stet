@@ -7,6 +7,8 @@ import ./grid
 import ./pile { Side }
 import ./planet { Patch, Push }
 
+part proofs/search
+
 const win_score = 100_000
 const beyond_any_score = 1_000_000
 
@@ -19,6 +21,25 @@ const stack_bonus = 6
 // How much less a boulder is worth, for each step from the axis, if the other side has it pinned.
 const pin_cost = 5
 
+type Score = Int where -beyond_any_score < it < beyond_any_score
+
+// Whether a side can make sure of at least this score after `depth` more turns, whatever the other
+// side does. It tries every push, and is what the search is proved against.
+spec fn can_secure(game: Game, side: Side, depth: Int, score: Int) -> Bool {
+  decreases max(depth, 0)
+
+  if depth <= 0 or game.mover() is none { return appraise(game, side) >= score }
+  if game.mover() == side {
+    any push: Push {
+      game.turn(push) is some(turn) and can_secure(turn.after, side, depth - 1, score)
+    }
+  } else {
+    every push: Push {
+      if game.turn(push) is some(turn) { can_secure(turn.after, side, depth - 1, score) }
+    }
+  }
+}
+
 // The best push for the side to move, looking `depth` turns ahead. The seed chooses among equals.
 pub fn best_push(game: Game, depth: Int, seed: Int) -> Push? {
   require depth > 0
@@ -29,19 +50,59 @@ pub fn best_push(game: Game, depth: Int, seed: Int) -> Push? {
   claim (result is none) == (game.mover() is none)
   claim if result is some(push) { game.allows(push) }
 
+  // Pruning loses nothing: the push keeps any score that some push could make sure of.
+  claim if result is some(push) and game.turn(push) is some(turn) {
+    every goal: Score {
+      if can_secure(game, turn.side, depth, goal) {
+        can_secure(turn.after, turn.side, depth - 1, goal)
+      }
+    }
+  }
+
   var rng = random.new(seed)
   var pushes = game.pushes()
   rng.shuffle(edit pushes)
   var best: Push? = none, best_score = -beyond_any_score
   turns = promising_first(game, pushes)
   prove if pushes.size > 0 { game.allows(pushes[0]) and game.turn(pushes[0]) is not none }
+  prove every push: Push {
+    if game.turn(push) is some(turn) { turns.has(turn) }
+  }
+
+  prove every turn in turns { turn.side == game.mover() }
   prove turns.is_empty() == (game.mover() is none)
   for tried, turn in turns {
     invariant (best is none) == (tried == 0)
+    invariant -beyond_any_score <= best_score < beyond_any_score
     invariant if tried == 0 { best_score == -beyond_any_score }
+    invariant if best is some(push) and game.turn(push) is some(chosen) {
+      every goal: Int {
+        if -beyond_any_score < goal <= best_score {
+          can_secure(chosen.after, chosen.side, depth - 1, goal)
+        }
+      }
+    }
+
+    invariant every other in turns[..tried] {
+      every goal: Int {
+        if best_score < goal <= beyond_any_score {
+          not can_secure(other.after, other.side, depth - 1, goal)
+        }
+      }
+    }
 
     score = score_turn(turn, depth - 1, best_score, beyond_any_score)
+    prove every goal: Int {
+      if best_score < score and goal <= score { can_secure(turn.after, turn.side, depth - 1, goal) }
+    } by {
+      a_lower_score_is_no_harder(turn.after, turn.side, depth - 1, goal, score)
+    }
+
     if score > best_score { (best, best_score) = (turn.push, score) }
+  }
+
+  prove every goal: Score {
+    if game.mover() is some(side) and goal > best_score { not can_secure(game, side, depth, goal) }
   }
 
   best
@@ -52,11 +113,24 @@ pub fn best_push(game: Game, depth: Int, seed: Int) -> Push? {
 fn score_turn(turn: Turn, depth: Int, low: Int, high: Int) -> Int {
   proved require -beyond_any_score <= low < high <= beyond_any_score
   claim -beyond_any_score < result < beyond_any_score
+  claim every goal: Int {
+    if low < goal <= high {
+      (result >= goal) == can_secure(turn.after, turn.side, depth, goal)
+    }
+  }
+
   decreases (max(depth, 0), 1)
 
   next = turn.after.mover()
   if depth <= 0 or next is none { return appraise(turn.after, turn.side) }
   if next == turn.side { return score_game(turn.after, depth, low, high) }
+  prove every goal: Int {
+    can_secure(turn.after, turn.side, depth, goal)
+      != can_secure(turn.after, turn.side.other(), depth, 1 - goal)
+  } by {
+    one_sides_gain_is_the_others_loss(turn.after, turn.side, depth, goal)
+  }
+
   -score_game(turn.after, depth, -high, -low)
 }
 
@@ -64,10 +138,33 @@ fn score_game(game: Game, depth: Int, low: Int, high: Int) -> Int {
   proved require -beyond_any_score <= low < high <= beyond_any_score
   proved require depth > 0 and game.mover() is not none
   claim -beyond_any_score < result < beyond_any_score
+  claim if game.mover() is some(side) {
+    every goal: Int {
+      if low < goal <= high { (result >= goal) == can_secure(game, side, depth, goal) }
+    }
+  }
+
+  claim terminates
   decreases (depth, 0)
 
   var best = low
-  for turn in promising_first(game, game.pushes()) {
+  turns = promising_first(game, game.pushes())
+  prove every push: Push {
+    if game.turn(push) is some(turn) { turns.has(turn) }
+  }
+
+  for tried, turn in turns {
+    invariant low <= best < high
+    invariant every goal: Int {
+      if low < goal <= best and game.mover() is some(side) { can_secure(game, side, depth, goal) }
+    }
+
+    invariant every other in turns[..tried] {
+      every goal: Int {
+        if best < goal <= high { not can_secure(other.after, other.side, depth - 1, goal) }
+      }
+    }
+
     best = max(best, score_turn(turn, depth - 1, best, high))
     if best >= high { break }
   }
