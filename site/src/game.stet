@@ -53,6 +53,8 @@ pub fn Game.pushes(self) -> List<Push> {
 
 // Follows a push to its end. It's none if the push isn't allowed.
 pub fn Game.turn(self, push: Push) -> Turn? {
+  claim terminates
+  claim never panics
   claim (result is not none) == @allows(push)
   claim if result is some(turn) { turn.side == @mover() and turn.push == push }
   claim if result is some(turn) {

@@ -97,6 +97,7 @@ pub fn Planet.pushes(self, side: Side) -> List<Push> {
 
   var found = List<Push>()
   for done, patch in @patches {
+    invariant found.size <= done * grid.cell_count
     invariant every push: Push {
       if @allows(side, push) and push.from < done { found.has(push) }
     }
@@ -104,6 +105,7 @@ pub fn Planet.pushes(self, side: Side) -> List<Push> {
     if patch.pile.top()?.side != side { continue }
     proof grid.no_neighbor_is_left_out(patch.cell)
     for tried, to in grid.neighbors[patch.cell] {
+      invariant found.size <= done * grid.cell_count + tried
       invariant every push: Push {
         is_tried = push.from == done and grid.neighbors[patch.cell][..tried].has(push.to)
         if @allows(side, push) and (push.from < done or is_tried) { found.has(push) }
@@ -193,6 +195,7 @@ pub fn Planet.waves(self) -> List<Wave> {
 
   var waves = List<Wave>(), planet = self
   loop {
+    invariant waves.size + planet.patches.count(patch => patch.pile != :empty) <= grid.cell_count
     decreases planet.patches.count(patch => patch.pile != :empty)
 
     flung = planet.slipping()

@@ -4,6 +4,7 @@
 import random
 import ./game { Game, Turn }
 import ./grid
+import ./opening
 import ./pile { Side }
 import ./planet { Patch, Push }
 
@@ -106,6 +107,52 @@ pub fn best_push(game: Game, depth: Int, seed: Int) -> Push? {
   }
 
   best
+}
+
+// Whether a side can force a win in at most this many pushes, counting both sides'.
+spec fn can_win_in(game: Game, side: Side, pushes: Int) -> Bool {
+  claim if result { pushes >= 0 }
+  decreases max(pushes, 0)
+
+  if pushes <= 0 or game.mover() is none { return pushes >= 0 and game.standing == :won(side) }
+  if game.mover() == side {
+    any push: Push {
+      game.turn(push) is some(turn) and can_win_in(turn.after, side, pushes - 1)
+    }
+  } else {
+    every push: Push {
+      if game.turn(push) is some(turn) { can_win_in(turn.after, side, pushes - 1) }
+    }
+  }
+}
+
+// These claims name no score, so they don't share a mistake in `appraise`. They hold for each
+// number of pushes up to the depth, which means that a win is the quickest, and a loss the slowest.
+pub proof fn no_win_is_put_off_and_no_loss_is_hurried(
+  game: Game,
+  depth: Int,
+  seed: Int,
+  pushes: Int,
+) {
+  require 1 <= pushes <= depth <= opening.first_ice
+  claim if best_push(game, depth, seed) is some(push) and game.turn(push) is some(turn) {
+    if can_win_in(game, turn.side, pushes) { can_win_in(turn.after, turn.side, pushes - 1) }
+  }
+
+  claim if best_push(game, depth, seed) is some(push) and game.turn(push) is some(turn) {
+    other = turn.side.other()
+    if can_win_in(turn.after, other, pushes - 1) { can_win_in(game, other, pushes) }
+  }
+
+  push = best_push(game, depth, seed) else return
+  turn = game.turn(push) else return
+  a_win_is_a_score(game, turn.side, depth, pushes)
+  a_win_is_a_score(game, turn.side.other(), depth, pushes)
+  a_win_is_a_score(turn.after, turn.side, depth - 1, pushes - 1)
+  a_win_is_a_score(turn.after, turn.side.other(), depth - 1, pushes - 1)
+  score = win_score + game.planet.ice - pushes
+  one_sides_gain_is_the_others_loss(game, turn.side.other(), depth, score)
+  one_sides_gain_is_the_others_loss(turn.after, turn.side.other(), depth - 1, score)
 }
 
 // What a turn is worth to the side that takes it, with `depth` more turns of best play. The answer

@@ -67,3 +67,42 @@ test "looking further ahead wins most games" {
   set_time_limit(120s)
   expect [0, 1, 2, 3, 4, 5].count(seed => match_between(3, 1, seed).standing == :won(:gold)) >= 4
 }
+
+// The fewest pushes in which a side can force a win, up to a limit. It uses no scores.
+fn pushes_to_win(game: Game, side: Side, limit: Int) -> Int? {
+  if game.standing == :won(side) { return 0 }
+  if limit == 0 or game.mover() is none { return none }
+  turns = game.pushes().filter_map(push => game.turn(push))
+  wins = turns.filter_map(turn => pushes_to_win(turn.after, side, limit - 1))
+  if game.mover() == side { return 1 + try wins.min() }
+  if wins.size == turns.size { 1 + try wins.max() } else { none }
+}
+
+// Checks that each push has these outcomes, and gives the outcome of the one that's chosen.
+fn chosen_outcome(game: Game, winner: Side, outcomes: [Int], seed: Int) -> Int? {
+  turns = game.pushes().filter_map(push => game.turn(push))
+  expect outcomes.all(it => turns.any(turn => pushes_to_win(turn.after, winner, 3) == it))
+  pushes_to_win(chosen_turn(game, 4, seed).after, winner, 3)
+}
+
+test "it wins at once, though a slower win is sure too" (seed: Int) {
+  game = game_of("C2:g1 D2:g2g2 A4:t1 F4:t2 E5:t3 F5:g2", 70)
+  expect chosen_outcome(game, :gold, [0, 2, 3], seed) == 0
+}
+
+test "when every push loses, it holds out for as long as it can" (seed: Int) {
+  game = game_of("C2:g2 D2:g2t2 A4:t2t1 D4:t3 E5:g2", 70)
+  expect chosen_outcome(game, :teal, [0, 1, 3], seed) == 3
+}
+
+fn worth_with(piles: Str) -> Int {
+  appraise(game_of("A1:g1 C1:g1 D1:g1 A5:t1 C5:t1 D5:t1 {piles}", 200), :gold)
+}
+
+test "it values a boulder above any place, and then inner cells, stacks and pins" {
+  expect worth_with("") == 0
+  expect worth_with("B3:g1 E3:g1") > worth_with("N:g1")
+  expect worth_with("A2:g1") > worth_with("B2:g1")
+  expect worth_with("A2:g1g1") > worth_with("A2:g1 C2:g1")
+  expect worth_with("A2:t1g1") > 0 > worth_with("A2:g1t1")
+}
