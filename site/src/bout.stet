@@ -13,6 +13,21 @@ pub data Record { setup: Setup = Setup {}, pushes: List<Push> = [] }
 Record is Json
 
 pub type Bout { pub readonly setup: Setup, pub readonly turns: List<Turn>, pub readonly game: Game }
+  // The turns lead by the rules from the deal to the present game.
+  claim @game == position(@setup, @turns, @turns.size)
+  claim every number, turn in @turns {
+    position(@setup, @turns, number) is some(before) and before.turn(turn.push) == turn
+  }
+
+// The game as it stood after this many of the turns.
+spec fn position(setup: Setup, turns: [Turn], count: Int) -> Game? {
+  require 0 <= count <= turns.size
+
+  if count == 0 { dealt(setup) } else { turns[count - 1].after }
+}
+
+// That the deal succeeds is only tested. To a proof, this is none if it doesn't.
+fn dealt(setup: Setup) -> Game? { opening.deal(setup.seed, setup.first) }
 
 pub fn Bout.new(setup: Setup) -> Bout {
   Bout { setup, turns: [], game: opening.deal(setup.seed, setup.first) }
@@ -20,8 +35,15 @@ pub fn Bout.new(setup: Setup) -> Bout {
 
 // Stops at the first push that isn't allowed.
 pub fn Bout.replay(record: Record) -> Bout {
+  claim result.setup == record.setup and result.turns.size <= record.pushes.size
+  claim every number, turn in result.turns { turn.push == record.pushes[number] }
+  claim if record.pushes.get(result.turns.size) is some(next) { not result.game.allows(next) }
+
   var bout = Bout(record.setup)
-  for push in record.pushes {
+  for played, push in record.pushes {
+    invariant bout.setup == record.setup and bout.turns.size == played
+    invariant every number, turn in bout.turns { turn.push == record.pushes[number] }
+
     if not bout.play(push) { break }
   }
 
@@ -32,11 +54,37 @@ pub fn Bout.record(self) -> Record {
   Record { setup: @setup, pushes: @turns.map(turn => turn.push) }
 }
 
+pub proof fn a_saved_game_plays_back_the_same(bout: Bout) {
+  claim if Bout.replay(bout.record()) returns again { again == bout }
+
+  if Bout.replay(bout.record()) returns again {
+    same_pushes_give_the_same_turns(again, bout, again.turns.size)
+    prove again.turns.size == bout.turns.size
+  }
+}
+
+pub proof fn a_record_reads_back_from_its_json(record: Record) {
+  claim json.try_decode<Record>(json.encode(record)) == record
+}
+
+proof fn same_pushes_give_the_same_turns(a: Bout, b: Bout, count: Int) {
+  require a.setup == b.setup and 0 <= count <= min(a.turns.size, b.turns.size)
+  require every number in 0..count { a.turns[number].push == b.turns[number].push }
+  claim every number in 0..count { a.turns[number] == b.turns[number] }
+  decreases count
+
+  if count > 0 { same_pushes_give_the_same_turns(a, b, count - 1) }
+}
+
 pub fn Bout.is_pages_turn(self) -> Bool { @setup.rival != :friend and @game.mover() == :teal }
 
 // Returns false if the push isn't allowed.
 pub fn Bout.play(edit self, push: Push) -> Bool {
+  claim result == (old @game).allows(push)
   claim result or identical(self, old self)
+  claim if (old @game).turn(push) is some(made) {
+    @setup == old @setup and @turns == old @turns + [made]
+  }
 
   turn = @game.turn(push) else return false
   @game = turn.after

@@ -1,0 +1,11 @@
+import ./sketches { sketch }
+
+// A save has only a seed and pushes, so a change to the deal would spoil games that are under way.
+test "a game that was saved by an earlier version opens where it was left" {
+  saved = `{"setup":{"seed":1,"rival":"haumea","first":"teal"},"pushes":[{"from":22,"to":28}]}`
+  bout = Bout.replay(json.decode<Record>(saved))
+  expect bout.setup.rival == :haumea and bout.game.mover() == :gold and bout.game.planet.ice == 89
+  expect sketch(bout.game.planet.patches)
+    == "A2:g3 B2:t2 C2:g2 E2:g2 A3:t1 B3:t1 C3:t1 D3:g1 E3:g1 F3:g1 B4:t2 E4:g2 F4:t2 D5:t3"
+  expect json.encode(bout.record()) == saved
+}
