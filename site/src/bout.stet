@@ -76,7 +76,11 @@ proof fn same_pushes_give_the_same_turns(a: Bout, b: Bout, count: Int) {
   if count > 0 { same_pushes_give_the_same_turns(a, b, count - 1) }
 }
 
-pub fn Bout.is_pages_turn(self) -> Bool { @setup.rival != :friend and @game.mover() == :teal }
+pub fn Bout.is_pages_turn(self) -> Bool {
+  claim result == (@game.mover() is some(side) and @is_played_by_page(side))
+
+  @setup.rival != :friend and @game.mover() == :teal
+}
 
 // Returns false if the push isn't allowed.
 pub fn Bout.play(edit self, push: Push) -> Bool {
@@ -92,13 +96,42 @@ pub fn Bout.play(edit self, push: Push) -> Bool {
   true
 }
 
-pub fn Bout.can_undo(self) -> Bool { @last_turn_by_a_person() is not none }
+// The page plays Teal, if the rival has a depth to search to.
+spec fn Bout.is_played_by_page(self, side: Side) -> Bool {
+  side == :teal and @setup.rival.depth is not none
+}
+
+pub fn Bout.can_undo(self) -> Bool {
+  claim result == any turn in @turns { not @is_played_by_page(turn.side) }
+
+  @last_turn_by_a_person() is not none
+}
 
 // Takes back a person's last push, and any that the page has made since.
 pub fn Bout.undone(self) -> Bout {
+  // It gives back exactly an earlier position, with the turns that led there.
+  claim result.setup == @setup and result.turns.size <= @turns.size
+  claim result.turns == @turns[..result.turns.size]
+  claim result.game == position(@setup, @turns, result.turns.size)
+
+  // Of the turns that it takes back, the first was a person's, and any others were the page's.
+  claim (result.turns.size < @turns.size) == @can_undo()
+  claim every number in result.turns.size..@turns.size {
+    @is_played_by_page(@turns[number].side) == (number > result.turns.size)
+  }
+
+  // It never hands the turn to the page, which would just push again.
+  claim if @can_undo() {
+    result.game.mover() is not none and not result.is_pages_turn()
+  }
+
   var record = @record()
   record.pushes.truncate(@last_turn_by_a_person() else @turns.size)
-  Bout.replay(record)
+  earlier = Bout.replay(record)
+  proof same_pushes_give_the_same_turns(earlier, self, earlier.turns.size)
+  prove earlier.game == position(@setup, @turns, earlier.turns.size)
+  prove earlier.turns.size == record.pushes.size
+  earlier
 }
 
 fn Bout.last_turn_by_a_person(self) -> Int? {

@@ -1,4 +1,4 @@
-import ./sketches { sketch }
+import ./sketches { push_of, sketch }
 
 // A save has only a seed and pushes, so a change to the deal would spoil games that are under way.
 test "a game that was saved by an earlier version opens where it was left" {
@@ -8,4 +8,15 @@ test "a game that was saved by an earlier version opens where it was left" {
   expect sketch(bout.game.planet.patches)
     == "A2:g3 B2:t2 C2:g2 E2:g2 A3:t1 B3:t1 C3:t1 D3:g1 E3:g1 F3:g1 B4:t2 E4:g2 F4:t2 D5:t3"
   expect json.encode(bout.record()) == saved
+}
+
+test "Undo takes back both of the page's pushes, when a person has missed a turn" {
+  text = "D3-C3 F4-F3 E4-F4 B4-B5 F4-F5 A3-A2 C3-B3 B5-C5 F5-S B2-C2 S-D5 F3-A3 D5-S C5-S"
+  pushes = text.words().list().map(push_of)
+  setup = Setup { seed: 1, rival: :pebble }
+  var bout = Bout.replay(Record { setup, pushes })
+  expect bout.is_pages_turn() and bout.turns.last()?.side == :teal
+  again = bout.game.pushes()[0]
+  expect bout.play(again)
+  expect bout.undone() == Bout.replay(Record { setup, pushes: pushes[..12] })
 }
