@@ -10,10 +10,13 @@ import ./bout { Record, Setup }
 import ./rival { Rival }
 import ./sketches { cell_named, push_of }
 
-// Opens the page on a saved game that has these pushes, such as "A2-A1 D4-D5".
+// A saved game that has these pushes, such as "A2-A1 D4-D5".
+pub fn record_of(pushes: Str, rival: Rival) -> Record {
+  Record { setup: Setup { seed: 1, rival }, pushes: pushes.words().list().map(push_of) }
+}
+
 pub fn open_game(pushes: Str = "", rival: Rival = :friend) -> BrowserTab {
-  record = Record { setup: Setup { seed: 1, rival }, pushes: pushes.words().list().map(push_of) }
-  open_saved(json.encode(record))
+  open_saved(json.encode(record_of(pushes, rival)))
 }
 
 pub fn open_saved(text: Str?) -> BrowserTab {

@@ -1,0 +1,56 @@
+import test_tabs { BrowserTab, becomes_true, css, open_tab, wait }
+import ./sketches { push_of }
+import ./visits { advice_on, headline, open_game, past, record_of }
+
+// After these pushes, Teal's best one is different at each depth from 1 to 6.
+const crossroads = "E2-E1 A3-B3 C2-C3 B2-A2 E1-N D4-D3 F3-F4 A2-F2 A2-A1 F2-A2 N-D1"
+
+// Waits until the page lists this many pushes, and gives the latest.
+fn push_number(tab: BrowserTab, number: Int) -> Text {
+  expect becomes_true(10s, () => past(tab).size == number)
+  past(tab)[0]
+}
+
+test "at the crossroads, the push shows how far the search looked" {
+  set_time_limit(120s)
+  game = Bout.replay(record_of(crossroads, :friend)).game
+  expect [1, 2, 3, 4, 5, 6].filter_map(depth => search.best_push(game, depth, 12))
+    == ["A2-A1", "B4-A4", "B4-B5", "A2-F2", "A2-A3", "B3-B4"].map(push_of)
+}
+
+test "each rival looks as far ahead as it says" with test_tabs {
+  set_time_limit(120s)
+  (rival, answer) = each(
+    (Rival.pebble, "Pebble A2 → A1"),
+    (Rival.comet, "Comet B4 → B5"),
+    (Rival.haumea, "Haumea A2 → A3"),
+  )
+  expect push_number(open_game(pushes: crossroads, rival: rival), 12) == answer
+}
+
+test "a hint looks four pushes ahead" with test_tabs {
+  tab = open_game(pushes: crossroads)
+  tab.click("Hint")
+  expect becomes_true(10s, () => tab.count(css(".hinted")) == 1)
+  expect advice_on(tab).starts_with("A2 → F2 ")
+}
+
+test "the page goes on pushing while a person has no push, until it wins" with test_tabs {
+  tab = open_game(
+    pushes: "D3-C3 F4-F3 E4-F4 B4-B5 F4-F5 A3-A2 C3-B3 B5-C5 F5-S B2-C2 S-D5 F3-A3 D5-S",
+    rival: :comet,
+  )
+  expect becomes_true(15s, () => headline(tab) == "Comet is King of the Egg!")
+  expect tab.count(css(".past .gold")) == 7 and tab.count(css(".past .teal")) == 9
+}
+
+test "two tabs that are both thinking make just one reply" with test_tabs {
+  set_time_limit(120s)
+  tab = open_game(pushes: crossroads, rival: :comet)
+  other = open_tab("/")
+  other.set_frame_rate(4)
+  expect headline(tab) == "Comet is thinking…" and headline(other) == "Comet is thinking…"
+  wait(5s)
+  expect past(tab).size == 12 and past(other) == past(tab)
+  expect headline(tab) == "Your push" and headline(other) == "Your push"
+}
