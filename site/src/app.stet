@@ -1,5 +1,6 @@
 import icons { Icon }
 import widgets/shortcuts { Command }
+import ./background { Background, InWorker }
 import ./chart { Chart }
 import ./commentary { Advice, Key, PastPushes }
 import ./gauge { Gauge }
@@ -9,6 +10,8 @@ import ./rules { RulesDialog }
 import ./scores { Scores }
 import ./sound
 import ./stage { Stage }
+
+with Background = InWorker {}
 
 type Shortcut = undo | hint | new_game | rules
 

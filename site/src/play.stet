@@ -1,7 +1,7 @@
 // The page's state. A push counts, and is saved, as soon as it's made. Its waves are then shown one
 // at a time, so nothing is lost if that's interrupted.
 import storage
-import worker
+import ./background { Background }
 import ./bout { Bout, Record, Setup }
 import ./game { Turn }
 import ./grid { Cell }
@@ -134,8 +134,11 @@ task reply {
 // A worker does the search, so that the planet keeps spinning. If none can start, the page does it.
 fn find_push(depth: Int) -> Push? {
   (game, seed) = (@bout.game, @bout.setup.seed +% @bout.turns.size)
-  found = await worker.run(() => search.best_push(game, depth, seed))
-  found else search.best_push(game, depth, seed)
+  match await Background.best_push(@bout.record(), depth, seed) {
+    :found(push) => push
+    :canceled => none
+    else => search.best_push(game, depth, seed)
+  }
 }
 
 action play_out() {

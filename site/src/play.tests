@@ -54,3 +54,17 @@ test "two tabs that are both thinking make just one reply" with test_tabs {
   expect past(tab).size == 12 and past(other) == past(tab)
   expect headline(tab) == "Your push" and headline(other) == "Your push"
 }
+
+data NoWorker {}
+
+NoWorker is Background {
+  fn best_push(self, _record: Record, _depth: Int, _seed: Int) -> Background.best_push {
+    :unavailable
+  }
+}
+
+test "without a worker, the page finds the same reply" with test_tabs, Background = NoWorker {} {
+  tab = open_game(pushes: crossroads, rival: :comet)
+  expect push_number(tab, 12) == "Comet B4 → B5"
+  expect Background.best_push.calls.size == 1
+}
