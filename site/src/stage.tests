@@ -88,3 +88,31 @@ test "a tip turns red once it's over the limit, and the ground beside it doesn't
   (tip, flank) = (color(tab, 0.0, -110.0), color(tab, 150.0, 40.0))
   expect tip.r > tip.b and flank.r < flank.b
 }
+
+fn colors_across(tab: BrowserTab) -> List<TestColor> {
+  List.filled_by(15, step => color(tab, 35.0 * F64(step - 7), 10.0))
+}
+
+fn keeps_still(tab: BrowserTab) -> Bool {
+  wait(6s)
+  before = colors_across(tab)
+  wait(2s)
+  colors_across(tab) == before
+}
+
+test "with reduced motion the planet keeps still between pushes, but still shows them" {
+  set_time_limit(120s)
+  tab = open_game()
+  expect not keeps_still(tab)
+  tab.set_reduced_motion(true)
+  expect keeps_still(tab)
+
+  // The gold boulder on F3 comes to the middle, and leaves bare ground there.
+  face(tab, "F3")
+  boulder = color(tab, -25.0, 21.0)
+  click(tab, 0.0, -84.0)
+  wait(2s)
+  ground = color(tab, -25.0, 21.0)
+  expect boulder.r > boulder.b + 80 and ground.r < ground.b
+  expect past(tab) == ["Gold F3 → F2"] and keeps_still(tab)
+}

@@ -32,3 +32,15 @@ test "a faster band turns faster and stretches further" {
   run(edit fast, thawed(opening.deal(1, :gold).planet))
   expect fast.spun > slow.spun > 0.0 and fast.stretch > slow.stretch
 }
+
+test "a calm scene doesn't spin, drift or tremble, but still stretches and sheds" {
+  first = opening.deal(1, :gold).planet
+  var scene = Scene { is_calm: true }
+  run(edit scene, first)
+  before = scene.sprites(scene.globe(800.0, 500.0), first).map(sprite => sprite.tumble)
+  run(edit scene, first)
+  expect scene.sprites(scene.globe(800.0, 500.0), first).map(sprite => sprite.tumble) == before
+  run(edit scene, thawed(first))
+  expect scene.globe(800.0, 500.0).turn == 0.0 and scene.ring_angle() == 0.0
+  expect scene.stretch > 0.0 and scene.rocks.count(rock => rock.place is :flying(_, _)) == 2
+}
