@@ -1,5 +1,6 @@
 // Taking turns, and winning.
 import ./ending
+import ./grid
 import ./gridlock
 import ./pile { Boulder, Side }
 import ./planet { Planet, Push, Wave, enough_ice_holds_everything }
@@ -40,8 +41,12 @@ pub fn Game.mover(self) -> Side? {
   if @standing is :to_push(side) { side } else { none }
 }
 
+// The rule for a push, kept apart from `Planet.allows` so that a slip there breaks a claim.
 pub spec fn Game.allows(self, push: Push) -> Bool {
-  @mover() is some(side) and @planet.allows(side, push)
+  @mover() is some(side)
+    and @planet.pile(push.from).top()?.side == side
+    and grid.are_adjacent(push.from, push.to)
+    and @planet.pile(push.to) is :empty | :loose(_)
 }
 
 pub fn Game.pushes(self) -> List<Push> {
@@ -123,6 +128,14 @@ fn verdict(waves: [Wave]) -> Standing {
     (true, _) => :won(:gold)
     (_, true) => :won(:teal)
     else => :drawn
+  }
+}
+
+// Nobody gains a boulder by a turn, so a side that's out never comes back in.
+pub proof fn a_turn_adds_no_boulder(game: Game, push: Push, side: Side) {
+  claim if game.turn(push) is some(turn) {
+    turn.losses(side) == game.planet.aboard(side) - turn.after.planet.aboard(side)
+      and turn.losses(side) >= 0
   }
 }
 

@@ -28,6 +28,8 @@ pub fn Pile.boulders(self) -> List<Boulder> {
 }
 
 pub fn Pile.top(self) -> Boulder? {
+  claim result == @boulders().last()
+
   match self {
     :empty => none
     :loose(boulder) | :stack(_, boulder) => boulder
@@ -37,6 +39,8 @@ pub fn Pile.top(self) -> Boulder? {
 pub fn Pile.is_stack(self) -> Bool { self is :stack(_, _) }
 
 pub fn Pile.weight(self) -> Int {
+  claim result == @boulders().sum(boulder => boulder.weight)
+
   match self {
     :empty => 0
     :loose(boulder) => boulder.weight
@@ -45,6 +49,8 @@ pub fn Pile.weight(self) -> Int {
 }
 
 pub fn Pile.count(self, side: Side) -> Int {
+  claim result == @boulders().count(boulder => boulder.side == side)
+
   match self {
     :empty => 0
     :loose(boulder) => Int(boulder.side == side)

@@ -171,6 +171,7 @@ pub fn Planet.shed(self) -> Planet {
   }
 
   claim result.ice == @ice
+  claim result.aboard(:gold) <= @aboard(:gold) and result.aboard(:teal) <= @aboard(:teal)
 
   band = @band()
   patches = @patches.map(patch => {
@@ -189,6 +190,10 @@ pub fn Planet.waves(self) -> List<Wave> {
   claim terminates
   claim (result.last()?.after else self).is_at_rest()
   claim every wave in result { wave.after.ice == @ice }
+  claim every wave in result {
+    wave.after.aboard(:gold) <= @aboard(:gold) and wave.after.aboard(:teal) <= @aboard(:teal)
+  }
+
   claim every number, wave in result {
     wave.follows(if number == 0 { self } else { result[number - 1].after })
   }
