@@ -129,8 +129,6 @@ pub fn Bout.undone(self) -> Bout {
   record.pushes.truncate(@last_turn_by_a_person() else @turns.size)
   earlier = Bout.replay(record)
   proof same_pushes_give_the_same_turns(earlier, self, earlier.turns.size)
-  prove earlier.game == position(@setup, @turns, earlier.turns.size)
-  prove earlier.turns.size == record.pushes.size
   earlier
 }
 

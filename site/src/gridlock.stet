@@ -1,7 +1,6 @@
 // The proof that the two sides are never both stuck. A boulder that can't move has stacks all round
 // it, and so would each of those, until stacks covered the planet. That's more than a full load.
 import ./grid { Cell }
-import ./pile { Side }
 import ./planet { Planet, Push }
 
 pub proof fn some_side_has_a_push(planet: Planet) {
@@ -14,6 +13,7 @@ pub proof fn some_side_has_a_push(planet: Planet) {
       matches_the_north_pole(planet, other.cell)
     }
 
+    // A boulder on each of the 32 cells would weigh more than the 24 that there are.
     sum_le(planet.patches, _ => 1, it => it.pile.weight())
   }
 }
@@ -31,7 +31,5 @@ proof fn matches_the_north_pole(planet: Planet, cell: Cell) {
   if cell == grid.north_pole { return }
   north = grid.cell_at(grid.row(cell) - 1, grid.column(cell))
   prove grid.are_adjacent(cell, north) and grid.are_adjacent(north, cell)
-  prove every side: Side { not planet.allows(side, Push { from: cell, to: north }) }
-  prove every side: Side { not planet.allows(side, Push { from: north, to: cell }) }
   matches_the_north_pole(planet, north)
 }

@@ -75,8 +75,6 @@ pub spec fn Planet.is_at_rest(self) -> Bool {
 
 pub proof fn enough_ice_holds_everything(planet: Planet) {
   claim if planet.ice >= 175 { planet.is_at_rest() }
-
-  sum_bounds(planet.patches, patch => patch.share(), 0, 36)
 }
 
 pub fn Planet.allows(self, side: Side, push: Push) -> Bool {
@@ -98,14 +96,10 @@ pub fn Planet.pushes(self, side: Side) -> List<Push> {
   var found = List<Push>()
   for done, patch in @patches {
     invariant found.size <= done * grid.cell_count
-    invariant every push: Push {
-      if @allows(side, push) and push.from < done { found.has(push) }
-    }
 
     if patch.pile.top()?.side != side { continue }
     proof grid.no_neighbor_is_left_out(patch.cell)
     for tried, to in grid.neighbors[patch.cell] {
-      invariant found.size <= done * grid.cell_count + tried
       invariant every push: Push {
         is_tried = push.from == done and grid.neighbors[patch.cell][..tried].has(push.to)
         if @allows(side, push) and (push.from < done or is_tried) { found.has(push) }

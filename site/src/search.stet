@@ -70,12 +70,12 @@ pub fn best_push(game: Game, depth: Int, seed: Int) -> Push? {
     if game.turn(push) is some(turn) { turns.has(turn) }
   }
 
-  prove every turn in turns { turn.side == game.mover() }
   prove turns.is_empty() == (game.mover() is none)
   for tried, turn in turns {
     invariant (best is none) == (tried == 0)
     invariant -beyond_any_score <= best_score < beyond_any_score
-    invariant if tried == 0 { best_score == -beyond_any_score }
+
+    // The best push so far makes sure of its score, and none that's been tried makes sure of more.
     invariant if best is some(push) and game.turn(push) is some(chosen) {
       every goal: Int {
         if -beyond_any_score < goal <= best_score {
@@ -152,7 +152,6 @@ pub proof fn no_win_is_put_off_and_no_loss_is_hurried(
   a_win_is_a_score(turn.after, turn.side.other(), depth - 1, pushes - 1)
   score = win_score + game.planet.ice - pushes
   one_sides_gain_is_the_others_loss(game, turn.side.other(), depth, score)
-  one_sides_gain_is_the_others_loss(turn.after, turn.side.other(), depth - 1, score)
 }
 
 // What a turn is worth to the side that takes it, with `depth` more turns of best play. The answer
@@ -201,7 +200,6 @@ fn score_game(game: Game, depth: Int, low: Int, high: Int) -> Int {
   }
 
   for tried, turn in turns {
-    invariant low <= best < high
     invariant every goal: Int {
       if low < goal <= best and game.mover() is some(side) { can_secure(game, side, depth, goal) }
     }
@@ -235,7 +233,6 @@ fn promising_first(game: Game, pushes: [Push]) -> List<Turn> {
 fn appraise(game: Game, side: Side) -> Int {
   claim -beyond_any_score < result < beyond_any_score
 
-  proof sum_bounds(game.planet.patches, patch => appraise_patch(patch, side), -300, 300)
   match game.standing {
     :won(winner) => sign(winner, side) * (win_score + game.planet.ice)
     :drawn => 0
