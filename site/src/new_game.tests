@@ -44,3 +44,21 @@ test "a drawn game says why" {
   expect headline(tab) == "It’s a draw"
   expect tab.has_text(css(".ending"), "One wave took both sides below three")
 }
+
+test "each new game has its own deal, which outlasts a reload" {
+  tab = open_game(pushes: "E3-E2")
+  for _ in 0..2 {
+    before = tab.texts(css(".chart .square"))
+    for control in ["New game", "Start"] { tab.click(control) }
+    dealt = tab.texts(css(".chart .square"))
+    tab.reload()
+    expect dealt != before and tab.texts(css(".chart .square")) == dealt
+  }
+}
+
+test "a person who beats the page is told so, and plays the same rival again" {
+  tab = open_game(pushes: "E4-E5 B2-B1 E5-S B1-C1 E2-E3 D4-D3", rival: :haumea)
+  expect headline(tab) == "You are King of the Egg!"
+  tab.click("Play again")
+  expect headline(tab) == "Your push" and scores(tab) == "You 7 aboard, Haumea 7 aboard"
+}

@@ -154,6 +154,8 @@ pub fn Planet.slipping(self) -> List<Patch> {
 
 // Whether what's on a cell would fly off if the spin rose by one band.
 pub fn Planet.is_at_risk(self, cell: Cell) -> Bool {
+  claim result == @patches[cell].flies_in(spin.band_of(@band().floor - 1))
+
   @patches[cell].flies_in(@band().faster() else @band())
 }
 

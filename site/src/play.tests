@@ -35,6 +35,16 @@ test "a hint looks four pushes ahead" with test_tabs {
   expect advice_on(tab).starts_with("A2 → F2 ")
 }
 
+test "the hint's key doesn't hand a person the page's boulder" with test_tabs {
+  tab = open_game(pushes: crossroads, rival: :comet)
+  tab.press("h")
+  wait(100ms)
+  expect headline(tab) == "Comet is thinking…" and tab.count(css(".target")) == 0
+  expect becomes_true(10s, () => headline(tab) == "Your push")
+  tab.press("h")
+  expect becomes_true(10s, () => tab.count(css(".target.hinted")) == 1)
+}
+
 test "the page goes on pushing while a person has no push, until it wins" with test_tabs {
   tab = open_game(
     pushes: "D3-C3 F4-F3 E4-F4 B4-B5 F4-F5 A3-A2 C3-B3 B5-C5 F5-S B2-C2 S-D5 F3-A3 D5-S",
