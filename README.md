@@ -44,18 +44,37 @@ The brief leaves ties and stalling open. The draw and the ice are this page's an
 - A pile that flies off is further out than any that holds, unless it's loose and that one is a stack.
 - Play goes on exactly while both sides have three aboard. A winner had three after a wave that left
   the other side with fewer, and a draw needs one wave to have put both out.
-- A game is over by the time that its ice is gone, so none goes on forever.
+- No turn adds a boulder. Each uses up one of the ice, and a game is over by the time that's gone, so
+  none goes on forever.
+- The side to push always has a push, and its list of pushes has just those that are allowed. The
+  sides alternate, and one is skipped exactly when it has no push.
+- A pile counts as at risk exactly when the next band would fling it off.
+- The search always ends. It gives an allowed push if the game is on, and none if it's over.
+- Its push scores as well as the best that trying everything to the same depth would find, with every
+  wave followed to its end.
+- Within its depth, it takes the quickest win that it can force, avoids a forced loss if it can, and
+  otherwise puts the loss off for longest.
+- A game's record reads back from its JSON, and plays back to the same game with the same turns. A
+  record with an impossible push is played up to that push.
+- Undo gives back exactly the position before a person's last push, so it never hands the turn to
+  the page. If no person has pushed, it changes nothing.
+
+The proofs stop at the page's state and views. They take the grid's distances and neighbors, the
+bands' numbers and the search's scores for unfinished games as given. Those about saving and Undo
+suppose that the deal and the playing back don't panic. The search is proved not to, unless it runs
+out of stack, but not how long it takes.
 
 ## What's only tested
 
-- The numbers themselves: the distances, which cells are neighbors, the limits and the deal. Random
-  games are compared with a separate, plain model of the physics.
-- That the side to push has a push and is offered all of them, and that a side with none is skipped.
-- The page's play. It sees a push only through the proved rules, so it follows each wave to the end.
-  Its choices are compared with a search that prunes nothing, to three pushes ahead, and tried on
-  positions where a later wave would cost it boulders of its own.
-- All that the page shows and does: the map, gauge, forecasts, pointer, keys, Undo, hints and saving.
-  The canvas is checked at a few pixels and by its geometry. How the sounds sound isn't tested.
+- The numbers themselves: the distances, which cells are neighbors and the limits. Random games are
+  compared with a separate, plain model, in their pushes, boulders, turns and winner.
+- That the deal succeeds and is fair, and that an old save opens on the same one.
+- How the search scores an unfinished game, including boulders of its own that a later wave would take.
+- That the page searches when it's its turn, to its rival's depth, or four pushes ahead for a hint.
+- That it plays on without a worker. A stand-in reports that none loaded, and no test runs a real one.
+- All that the page shows and does: the map, gauge, forecasts, pointer, keys and hints, when it saves
+  and undoes, two tabs on one game, and keeping the planet still for reduced motion. The canvas is
+  checked at a few pixels and by its geometry. How the sounds sound isn't tested.
 
 ## The code
 
@@ -63,9 +82,10 @@ It's all in site/src.
 
 | Files | What they have |
 |-|-|
-| grid, spin, pile, planet, game, ending | The rules and their claims |
+| grid, spin, pile, planet, game, ending, gridlock | The rules and their claims |
 | opening, bout, rival, search | The deal, a game's record, and the page's play |
-| play | The page's state |
+| proofs/ | Lemmas for the search's claims |
+| play, background | The page's state, and its worker |
 | app, stage, chart, gauge, scores, commentary, new_game, rules, words, sound | What's shown and heard |
 | picture/ | The planet's geometry, motion and paint |
 | sketches.tests, visits.tests | Helpers for tests |
