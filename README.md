@@ -71,7 +71,7 @@ out of stack, but not how long it takes.
 - That the deal succeeds and is fair, and that an old save opens on the same one.
 - How the search scores an unfinished game, including boulders of its own that a later wave would take.
 - That the page searches when it's its turn, to its rival's depth, or four pushes ahead for a hint.
-- That it plays on without a worker. A stand-in reports that none loaded, and no test runs a real one.
+- That it plays on without a worker. A stand-in says that none loaded, so no real failure is tried.
 - All that the page shows and does: the map, gauge, forecasts, pointer, keys and hints, when it saves
   and undoes, two tabs on one game, and keeping the planet still for reduced motion. The canvas is
   checked at a few pixels and by its geometry. How the sounds sound isn't tested.
