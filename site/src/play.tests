@@ -1,6 +1,6 @@
 import test_tabs { BrowserTab, becomes_true, css, open_tab, wait }
 import ./sketches { push_of }
-import ./visits { advice_on, headline, open_game, past, record_of }
+import ./visits { advice_on, headline, open_game, past, record_of, start_push }
 
 // After these pushes, Teal's best one is different at each depth from 1 to 6.
 const crossroads = "E2-E1 A3-B3 C2-C3 B2-A2 E1-N D4-D3 F3-F4 A2-F2 A2-A1 F2-A2 N-D1"
@@ -63,6 +63,15 @@ test "two tabs that are both thinking make just one reply" with test_tabs {
   wait(5s)
   expect past(tab).size == 12 and past(other) == past(tab)
   expect headline(tab) == "Your push" and headline(other) == "Your push"
+}
+
+test "a tab in the background doesn't reply in the middle of a person's wave" with test_tabs {
+  set_time_limit(120s)
+  tab = open_game(pushes: "E4-E5 B2-B1 E5-S B1-C1", rival: :pebble)
+  open_tab("/").hide()
+  start_push(tab, "A2-A1")
+  wait(1500ms)
+  expect headline(tab) == "Brisk! The spin flings off 2 gold and 2 teal"
 }
 
 data NoWorker {}
