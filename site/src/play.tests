@@ -1,6 +1,9 @@
+import json
+import random
 import test_tabs { BrowserTab, becomes_true, css, open_tab, wait }
-import ./sketches { push_of }
-import ./visits { advice_on, headline, open_game, past, record_of, start_push }
+import ./sketches { push_of, short_name }
+import ./visits { advice_on, headline, open_game, open_saved, past, record_of, start_push }
+import ./words
 
 // After these pushes, Teal's best one is different at each depth from 1 to 6.
 const crossroads = "E2-E1 A3-B3 C2-C3 B2-A2 E1-N D4-D3 F3-F4 A2-F2 A2-A1 F2-A2 N-D1"
@@ -72,6 +75,44 @@ test "a tab in the background doesn't reply in the middle of a person's wave" wi
   start_push(tab, "A2-A1")
   wait(1500ms)
   expect headline(tab) == "Brisk! The spin flings off 2 gold and 2 teal"
+}
+
+// A random game against Pebble, up to a push of Gold's that has a wave, and a reply that has too.
+fn game_ending_in_waves(seed: Int) -> Bout {
+  var rng = random.new(seed)
+  loop {
+    var played = Bout(Setup { seed, rival: :pebble })
+    while rng.choice(played.game.pushes()) is some(push) {
+      reply =
+        search.best_push(played.game, 1, seed + played.turns.size) else panic("the game is on")
+      expect played.play(if played.is_pages_turn() { reply } else { push })
+      if played.turns is [.., mine, its] and mine.side == :gold and its.side == :teal {
+        if not mine.waves.is_empty() and not its.waves.is_empty() { return played }
+      }
+    }
+  }
+}
+
+test "each tab shows every wave once and in order, whichever tab made the push" with test_tabs {
+  set_time_limit(300s)
+  played = game_ending_in_waves(each(0..3))
+  [.., mine, its] = played.turns else panic("both sides have pushed")
+  waves = (mine.waves + its.waves).map(words.wave)
+  tabs = [open_saved(json.encode(played.undone().record())), open_tab("/")]
+  for tab in tabs { tab.set_frame_rate(1) }
+  start_push(tabs[1], "{short_name(mine.push.from)}-{short_name(mine.push.to)}")
+  var seen = List.filled(2, List<Text>())
+  for _ in 0..2 * (waves.size + 3) {
+    wait(500ms)
+    for number, tab in tabs {
+      line = headline(tab)
+      if seen[number].last() != line { seen[number].push(line) }
+    }
+  }
+
+  for lines in seen {
+    expect lines.filter(line => line.contains("flings")) == waves
+  }
 }
 
 data NoWorker {}
