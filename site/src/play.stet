@@ -19,7 +19,7 @@ const wave_time = 1s
 // An instant reply would be hard to tell from one's own push.
 const thinking_pause = 400ms
 
-live saved = storage.slot("game", Record {}, on.outside_change: show(saved_bout()))
+live saved = storage.slot("game", Record {}, on.outside_change: follow(saved_bout()))
 
 pub var bout = saved_bout()
 pub var selected: Cell? = none
@@ -156,6 +156,16 @@ action play_out() {
 
   @waves_shown = none
   if turn.after.mover() is none { sound.fanfare() }
+}
+
+// Another tab's push is played out here too. If this tab skipped the waves, it would reply while
+// that one was still showing them.
+fn follow(take other: Bout) {
+  if other == @bout { return }
+  is_next_push =
+    other.turns.size == @bout.turns.size + 1 and other.turns[..@bout.turns.size] == @bout.turns
+  show(other)
+  if is_next_push { play_out() }
 }
 
 fn show(take other: Bout) {

@@ -31,7 +31,9 @@ pub fn fanfare() {
 
 fn glide(from: F64, to: F64, seconds: F64, delay: F64 = 0.0) {
   context = @audio else return
-  if not @is_on { return }
+
+  // Every tab plays each push out, so a hidden one would be an echo.
+  if not @is_on or not Window.is_visible() { return }
   start = context.current_time + delay
   tone = OscillatorNode(context, type: :triangle)
   tone.frequency.set_value_at_time(from, start)
