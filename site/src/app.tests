@@ -130,6 +130,13 @@ test "the shortcuts work, but not from behind the rules" {
   expect headline(tab) == "Gold to push"
 }
 
+test "U takes back one push, even if it's held a little too long" {
+  tab = open_game(pushes: "E2-E1 A3-B3 C2-C3")
+  tab.key_down("u")
+  for _ in 0..3 { tab.key_repeat("u") }
+  expect past(tab) == ["Teal A3 → B3", "Gold E2 → E1"]
+}
+
 test "muting is remembered" {
   tab = open_game()
   tab.click("Mute")
