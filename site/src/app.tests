@@ -137,6 +137,19 @@ test "U takes back one push, even if it's held a little too long" {
   expect past(tab) == ["Teal A3 → B3", "Gold E2 → E1"]
 }
 
+test "holding any shortcut does no more than pressing it" {
+  set_time_limit(120s)
+  key = commands[each(0..commands.size)].keys
+  tab = open_game(pushes: "E2-E1 A3-B3 C2-C3")
+  before = tab.screen()
+  tab.key_down(key)
+  expect becomes_true(10s, () => tab.screen() != before)
+  pressed = tab.screen()
+  for _ in 0..3 { tab.key_repeat(key) }
+  wait(1s)
+  expect tab.screen() == pressed
+}
+
 test "muting is remembered" {
   tab = open_game()
   tab.click("Mute")
