@@ -29,6 +29,9 @@ var is_reading_rules = false
 fn press_key(event: KeyEvent) {
   if event.key == "Escape" { play.let_go() }
   shortcut = @listener.press(event, commands) else return
+
+  // A held key would otherwise undo a whole game.
+  if event.repeat { return }
   match shortcut {
     :undo => play.undo()
     :hint => play.hint()
