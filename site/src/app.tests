@@ -55,6 +55,16 @@ test "a reload in the middle of a wave loses nothing" {
   expect headline(tab) == "Gold to push" and scores(tab) == "Gold 7 aboard, Teal 6 aboard"
 }
 
+// A test can't kill the browser, so this does what that would, and undoes the writes to `:local`.
+test "a browser that's killed loses no push" {
+  tab = open_game(pushes: "E2-E1")
+  on_disk = tab.stored(:local, "game")
+  make_pushes(tab, "A3-B3 C2-C3")
+  tab.store(:local, "game", on_disk, is_heard: false)
+  tab.reload()
+  expect past(tab) == ["Gold C2 → C3", "Teal A3 → B3", "Gold E2 → E1"]
+}
+
 test "a second tab follows the same game" {
   set_time_limit(120s)
   tab = open_game()
