@@ -81,7 +81,9 @@ test "a saved game is kept up to its first impossible push" {
 }
 
 test "a save that can't be read gives a new game" {
-  tab = open_saved(`{"pushes": [{"from": 99, "to": 1}]}`)
+  tab = open_saved(none)
+  tab.store(each(:local, :unsent), "game", `{"pushes": [{"from": 99, "to": 1}]}`)
+  tab.reload()
   expect tab.count(css(".chart .stone")) == 14
 }
 

@@ -19,7 +19,9 @@ const wave_time = 1s
 // An instant reply would be hard to tell from one's own push.
 const thinking_pause = 400ms
 
-live saved = storage.slot("game", Record {}, on.outside_change: follow(saved_bout()))
+// `:unsent` is the area that outlasts a crash. Earlier versions kept the game in `:local`.
+live saved_earlier = storage.slot("game", Record {})
+live saved = storage.slot("game", Record {}, area: :unsent, on.outside_change: follow(saved_bout()))
 
 pub var bout = saved_bout()
 pub var selected: Cell? = none
@@ -45,7 +47,9 @@ pub live options = @bout.game.pushes()
 pub live preview = @options.first_where(turn => turn.push.to == @pointed)
 
 fn saved_bout() -> Bout {
-  Bout.replay(@saved.found else Record { setup: Setup { seed: new_seed() } })
+  Bout.replay(@saved.found
+    else @saved_earlier.found
+    else Record { setup: Setup { seed: new_seed() } })
 }
 
 fn save() { @saved.set(@bout.record()) }

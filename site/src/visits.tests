@@ -19,6 +19,7 @@ pub fn open_game(pushes: Str = "", rival: Rival = :friend) -> BrowserTab {
   open_saved(json.encode(record_of(pushes, rival)))
 }
 
+// This saves where earlier versions did, since a blank tab can't write to `:unsent`.
 pub fn open_saved(text: Str?) -> BrowserTab {
   tab = open_blank_tab()
   tab.store(:local, "game", text)
