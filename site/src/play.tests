@@ -1,5 +1,6 @@
 import json
 import random
+import tasks
 import test_tabs { BrowserTab, becomes_true, css, open_tab, wait }
 import ./sketches { push_of, short_name }
 import ./visits { advice_on, headline, open_game, open_saved, past, record_of, start_push }
@@ -127,4 +128,19 @@ test "without a worker, the page finds the same reply" with test_tabs, Backgroun
   tab = open_game(pushes: crossroads, rival: :comet)
   expect push_number(tab, 12) == "Comet B4 → B5"
   expect Background.best_push.calls.size == 1
+}
+
+data StalledWorker {}
+
+StalledWorker is Background {
+  fn best_push(self, _record: Record, _depth: Int, _seed: Int) -> Background.best_push {
+    _ = tasks.Notify().wait()
+    :unavailable
+  }
+}
+
+test "the page replies though its worker's script never arrives"
+    with test_tabs, Background = StalledWorker {} {
+  tab = open_game(pushes: crossroads, rival: :comet)
+  expect push_number(tab, 12) == "Comet B4 → B5"
 }
