@@ -144,3 +144,13 @@ test "the page replies though its worker's script never arrives"
   tab = open_game(pushes: crossroads, rival: :comet)
   expect push_number(tab, 12) == "Comet B4 → B5"
 }
+
+test "nothing that searches waits long for a worker" with test_tabs, Background = StalledWorker {} {
+  set_time_limit(120s)
+  rival = Rival.all[each(0..Rival.all.size)]
+  tab = open_game(pushes: crossroads, rival: rival)
+  asked = Clock.now()
+  tab.press("h")
+  expect becomes_true(10s, () => past(tab).size == 12 or tab.count(css(".hinted")) == 1)
+  expect Clock.now() - asked < 10s
+}
