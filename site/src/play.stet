@@ -138,7 +138,14 @@ task reply {
 // A worker does the search, so that the planet keeps spinning. If none can start, the page does it.
 fn find_push(depth: Int) -> Push? {
   (game, seed) = (@bout.game, @bout.setup.seed +% @bout.turns.size)
-  match await Background.best_push(@bout.record(), depth, seed) {
+  record = @bout.record()
+  answer = match await Background.start() {
+    :ready => await Background.best_push(record, depth, seed)
+    :canceled => :canceled
+    else => :unavailable
+  }
+
+  match answer {
     :found(push) => push
     :canceled => none
     else => search.best_push(game, depth, seed)

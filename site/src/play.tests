@@ -116,9 +116,12 @@ test "each tab shows every wave once and in order, whichever tab made the push" 
   }
 }
 
+// A worker that starts, and then fails to search.
 data NoWorker {}
 
 NoWorker is Background {
+  fn start(self) -> Background.start { :ready }
+
   fn best_push(self, _record: Record, _depth: Int, _seed: Int) -> Background.best_push {
     :unavailable
   }
@@ -133,6 +136,11 @@ test "without a worker, the page finds the same reply" with test_tabs, Backgroun
 data StalledWorker {}
 
 StalledWorker is Background {
+  fn start(self) -> Background.start {
+    _ = tasks.Notify().wait()
+    :unavailable
+  }
+
   fn best_push(self, _record: Record, _depth: Int, _seed: Int) -> Background.best_push {
     _ = tasks.Notify().wait()
     :unavailable
