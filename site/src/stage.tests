@@ -1,5 +1,5 @@
 import test_tabs { BrowserTab, TestColor, css, wait }
-import ./visits { headline, open_game, past, square }
+import ./visits { advice_on, headline, open_game, past, square }
 
 with test_tabs
 
@@ -54,6 +54,18 @@ test "a boulder can be picked and pushed on the planet itself" {
   click(tab, 0.0, -84.0)
   wait(1s)
   expect past(tab) == ["Gold F3 → F2"]
+}
+
+test "the forecast follows the cell that turns under a resting pointer" {
+  tab = open_game()
+  face(tab, "E3")
+  tab.press("escape")
+  tab.click(square("E2"))
+
+  // This is on E2 as the planet starts to turn, and on E1 once it has.
+  point(tab, 0.0, -120.0)
+  wait(2s)
+  expect advice_on(tab).starts_with("E2 → E1 ")
 }
 
 test "a drag turns the planet, and pushes nothing" {
