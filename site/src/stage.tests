@@ -1,3 +1,4 @@
+import random
 import test_tabs { BrowserTab, TestColor, css, wait }
 import ./visits { advice_on, headline, open_game, past, square }
 
@@ -66,6 +67,31 @@ test "the forecast follows the cell that turns under a resting pointer" {
   point(tab, 0.0, -120.0)
   wait(2s)
   expect advice_on(tab).starts_with("E2 → E1 ")
+}
+
+test "a click on the planet makes just the push that was forecast, or none if none was" {
+  set_time_limit(180s)
+  tab = open_game()
+  var rng = random.new(1), pushes = 0
+  for _ in 0..12 {
+    tab.click(
+      square(rng.choice(["A2", "C2", "E2", "D3", "E3", "F3", "E4"]) else panic("Gold has seven"))
+    )
+
+    // The pointer comes to rest at any moment of the planet's turn.
+    wait(250ms * rng.below(2))
+    point(tab, 360.0 * (rng.float() - 0.5), 280.0 * (rng.float() - 0.5))
+    wait(1s)
+    (route, forecast) = advice_on(tab).cut_text(" flings off ")
+    tab.pointer_down()
+    tab.pointer_up()
+    wait(500ms)
+    expect past(tab) == [if forecast is none { "No pushes yet." } else { "Gold {route}" }]
+    pushes += Int(forecast is not none)
+    for key in ["u", "escape"] { tab.press(key) }
+  }
+
+  expect pushes >= 4
 }
 
 test "a drag turns the planet, and pushes nothing" {
