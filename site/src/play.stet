@@ -27,8 +27,10 @@ pub var bout = saved_bout()
 pub var selected: Cell? = none
 pub var hinted: Push? = none
 
-// The cell that the pointer or the keyboard is on.
+// The cell that the pointer, the keyboard or a hint last pointed at, and whether that was the pointer
+// on the planet.
 pub var pointed: Cell? = none
+pub var is_pointing_at_planet = false
 
 // How many of the last turn's waves have been shown, or none once it has played out.
 var waves_shown: Int? = none
@@ -90,7 +92,10 @@ pub fn choose(cell: Cell) {
   }
 }
 
-pub fn point_at(cell: Cell?) { @pointed = cell }
+pub fn point_at(cell: Cell?, on_planet: Bool = false) {
+  @pointed = cell
+  @is_pointing_at_planet = on_planet
+}
 
 pub fn let_go() {
   hint.stop()
@@ -105,7 +110,7 @@ pub action hint() {
   push = await find_push(hint_depth) else return
   @hinted = push
   @selected = push.from
-  @pointed = push.to
+  point_at(push.to)
 }
 
 pub fn undo() {

@@ -14,6 +14,7 @@ var scene = Scene {}
 var pointers = gestures.Pointers()
 var taps = gestures.Taps()
 var is_hovering = false
+var last_move = PointerEvent {}
 
 live gaze: Gaze = if @pointers.count() > 0 {
   :riding
@@ -36,6 +37,9 @@ fn animate(canvas: HTMLCanvasElement) {
     @scene.is_calm = Window.matches_media("(prefers-reduced-motion: reduce)")
     @scene.advance(seconds, play.planet, gaze: @gaze)
     last_frame = now
+
+    // The planet can turn under a pointer that's at rest.
+    if play.is_pointing_at_planet { hover() }
     clear(canvas, pen)
     paint(pen, F64(canvas.client_width), F64(canvas.client_height))
   }
@@ -83,13 +87,21 @@ fn cell_under(event: PointerEvent) -> Cell? {
   @scene.cell_under(@scene.globe(event.width, event.height), play.planet, event.x, event.y)
 }
 
-fn hover(cell: Cell?) {
+fn hover() {
+  if @pointers.count() > 0 { return }
+  cell = cell_under(@last_move)
   @is_hovering = cell is not none
-  play.point_at(cell)
+  play.point_at(cell, on_planet: true)
+}
+
+fn stop_hovering() {
+  @is_hovering = false
+  play.point_at(none)
 }
 
 fn move_pointer(event: PointerEvent) {
-  if @pointers.count() == 0 { hover(cell_under(event)) }
+  @last_move = event
+  hover()
   motion = @pointers.move(event) else return
   scale = @scene.globe(event.width, event.height).scale()
   @scene.drag(motion.dx / scale, motion.dy / scale)
@@ -114,6 +126,6 @@ pub view Stage() {
     on.pointermove={move_pointer(event)}
     on.pointerup={lift_pointer(event)}
     on.pointercancel={@pointers.cancel(event)}
-    on.pointerleave={hover(none)}
+    on.pointerleave={stop_hovering()}
   ></canvas>
 }

@@ -1,5 +1,5 @@
 import random
-import test_tabs { BrowserTab, TestColor, css, wait }
+import test_tabs { BrowserTab, TestColor, becomes_true, css, wait }
 import ./visits { advice_on, headline, open_game, past, square }
 
 with test_tabs
@@ -64,7 +64,7 @@ test "the forecast follows the cell that turns under a resting pointer" {
   tab.click(square("E2"))
 
   // This is on E2 as the planet starts to turn, and on E1 once it has.
-  point(tab, 0.0, -120.0)
+  point(tab, 0.0, -84.0)
   wait(2s)
   expect advice_on(tab).starts_with("E2 → E1 ")
 }
@@ -92,6 +92,16 @@ test "a click on the planet makes just the push that was forecast, or none if no
   }
 
   expect pushes >= 4
+}
+
+test "a pointer that's resting on the planet doesn't take the forecast from a hint" {
+  tab = open_game()
+  point(tab, 0.0, 21.0)
+  tab.press("h")
+  expect becomes_true(10s, () => advice_on(tab).contains("→"))
+  hint = advice_on(tab)
+  wait(2s)
+  expect advice_on(tab) == hint
 }
 
 test "a drag turns the planet, and pushes nothing" {
