@@ -1,5 +1,7 @@
 import test_tabs { becomes_true, css, open_tab, wait }
-import ./visits { headline, make_pushes, open_game, open_saved, past, scores, square, start_push }
+import ./visits {
+  advice_on, headline, make_pushes, open_game, open_saved, past, scores, square, start_push,
+}
 
 with test_tabs
 
@@ -129,6 +131,15 @@ test "a hint points out a push, and doesn't make it" {
   tab.click(css(".hinted"))
   wait(500ms)
   expect headline(tab) == "Teal to push" and tab.count(css(".hinted")) == 0
+}
+
+test "after a hint, Enter on the map makes the push that's forecast" {
+  tab = open_game(pushes: "E2-E1 A3-B3 C2-C3 B2-A2 E1-N D4-D3 F3-F4 A2-F2 A2-A1 F2-A2 N-D1")
+  tab.press_in(square("A3"), "h")
+  expect becomes_true(10s, () => advice_on(tab).starts_with("A2 → F2 "))
+  tab.press("enter")
+  wait(3s)
+  expect past(tab)[0] == "Teal A2 → F2"
 }
 
 test "the shortcuts work, but not from behind the rules" {
