@@ -1,6 +1,8 @@
+import random
 import test_tabs { becomes_true, css, open_tab, wait }
 import ./visits {
-  advice_on, headline, make_pushes, open_game, open_saved, past, scores, square, start_push,
+  crossroads, forecast_on, headline, make_pushes, open_game, open_saved, past, scores, square,
+  start_push,
 }
 
 with test_tabs
@@ -134,12 +136,36 @@ test "a hint points out a push, and doesn't make it" {
 }
 
 test "after a hint, Enter on the map makes the push that's forecast" {
-  tab = open_game(pushes: "E2-E1 A3-B3 C2-C3 B2-A2 E1-N D4-D3 F3-F4 A2-F2 A2-A1 F2-A2 N-D1")
+  tab = open_game(pushes: crossroads)
   tab.press_in(square("A3"), "h")
-  expect becomes_true(10s, () => advice_on(tab).starts_with("A2 → F2 "))
+  expect becomes_true(10s, () => forecast_on(tab) == "A2 → F2")
   tab.press("enter")
   wait(3s)
   expect past(tab)[0] == "Teal A2 → F2"
+}
+
+test "after any keys on the map, Enter makes just the push that's forecast, or none if none is" {
+  set_time_limit(180s)
+  tab = open_game()
+  tab.focus(square("F3"))
+  var rng = random.new(1), pushes = 0
+  for _ in 0..24 {
+    for key in rng.sample(["up", "down", "left", "right", "escape", "h"], 2) {
+      tab.press(key)
+      if key == "h" {
+        expect becomes_true(10s, () => tab.count(css(".hinted")) == 1)
+      }
+    }
+
+    forecast = forecast_on(tab)
+    tab.press("enter")
+    wait(500ms)
+    expect past(tab) == [if forecast is some(route) { "Gold {route}" } else { "No pushes yet." }]
+    pushes += Int(forecast is not none)
+    tab.press("u")
+  }
+
+  expect pushes >= 4
 }
 
 test "the shortcuts work, but not from behind the rules" {

@@ -27,8 +27,8 @@ pub var bout = saved_bout()
 pub var selected: Cell? = none
 pub var hinted: Push? = none
 
-// The cell that the pointer, the keyboard or a hint last pointed at, and whether that was the pointer
-// on the planet.
+// The cell that the pointer, the keyboard or a hint last pointed at, and whether that was the
+// pointer on the planet.
 pub var pointed: Cell? = none
 pub var is_pointing_at_planet = false
 

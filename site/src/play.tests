@@ -3,11 +3,10 @@ import random
 import tasks
 import test_tabs { BrowserTab, becomes_true, css, open_tab, wait }
 import ./sketches { push_of, short_name }
-import ./visits { advice_on, headline, open_game, open_saved, past, record_of, start_push }
+import ./visits {
+  advice_on, crossroads, headline, open_game, open_saved, past, record_of, start_push,
+}
 import ./words
-
-// After these pushes, Teal's best one is different at each depth from 1 to 6.
-const crossroads = "E2-E1 A3-B3 C2-C3 B2-A2 E1-N D4-D3 F3-F4 A2-F2 A2-A1 F2-A2 N-D1"
 
 // Waits until the page lists this many pushes, and gives the latest.
 fn push_number(tab: BrowserTab, number: Int) -> Text {

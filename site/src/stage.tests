@@ -1,6 +1,6 @@
 import random
 import test_tabs { BrowserTab, TestColor, becomes_true, css, wait }
-import ./visits { advice_on, headline, open_game, past, square }
+import ./visits { advice_on, forecast_on, headline, open_game, past, square }
 
 with test_tabs
 
@@ -82,11 +82,11 @@ test "a click on the planet makes just the push that was forecast, or none if no
     wait(250ms * rng.below(2))
     point(tab, 360.0 * (rng.float() - 0.5), 280.0 * (rng.float() - 0.5))
     wait(1s)
-    (route, forecast) = advice_on(tab).cut_text(" flings off ")
+    forecast = forecast_on(tab)
     tab.pointer_down()
     tab.pointer_up()
     wait(500ms)
-    expect past(tab) == [if forecast is none { "No pushes yet." } else { "Gold {route}" }]
+    expect past(tab) == [if forecast is some(route) { "Gold {route}" } else { "No pushes yet." }]
     pushes += Int(forecast is not none)
     for key in ["u", "escape"] { tab.press(key) }
   }

@@ -10,6 +10,9 @@ import ./bout { Record, Setup }
 import ./rival { Rival }
 import ./sketches { cell_named, push_of }
 
+// After these pushes, Teal's best one is different at each depth from 1 to 6.
+pub const crossroads = "E2-E1 A3-B3 C2-C3 B2-A2 E1-N D4-D3 F3-F4 A2-F2 A2-A1 F2-A2 N-D1"
+
 // A saved game that has these pushes, such as "A2-A1 D4-D5".
 pub fn record_of(pushes: Str, rival: Rival) -> Record {
   Record { setup: Setup { seed: 1, rival }, pushes: pushes.words().list().map(push_of) }
@@ -49,3 +52,9 @@ pub fn scores(tab: BrowserTab) -> Text { tab.texts(css(".score")).join(", ") }
 pub fn past(tab: BrowserTab) -> List<Text> { tab.texts(css(".past li")) }
 
 pub fn advice_on(tab: BrowserTab) -> Text { tab.texts(css(".advice")).join("") }
+
+// The push that the advice describes, such as "A2 → A1".
+pub fn forecast_on(tab: BrowserTab) -> Text? {
+  advice = advice_on(tab)
+  if advice.contains("→") { advice.cut_text(" flings off ").0 } else { none }
+}
