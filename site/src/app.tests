@@ -129,7 +129,7 @@ test "a hint points out a push, and doesn't make it" {
   tab = open_game()
   tab.click("Hint")
   expect becomes_true(10s, () => tab.count(css(".target.hinted")) == 1)
-  expect headline(tab) == "Gold to push"
+  expect headline(tab) == "Gold to push" and tab.is_focused("Hint")
   tab.click(css(".hinted"))
   wait(500ms)
   expect headline(tab) == "Teal to push" and tab.count(css(".hinted")) == 0
@@ -137,8 +137,11 @@ test "a hint points out a push, and doesn't make it" {
 
 test "after a hint, Enter on the map makes the push that's forecast" {
   tab = open_game(pushes: crossroads)
-  tab.press_in(square("A3"), "h")
-  expect becomes_true(10s, () => forecast_on(tab) == "A2 → F2")
+  for _ in 0..each(1, 2) {
+    tab.press_in(square("A3"), "h")
+    expect becomes_true(10s, () => forecast_on(tab) == "A2 → F2")
+  }
+
   tab.press("enter")
   wait(3s)
   expect past(tab)[0] == "Teal A2 → F2"

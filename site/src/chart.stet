@@ -23,6 +23,14 @@ fn move_focus(down: Int, right: Int) {
   Window.focus("cell-{grid.cell_at(@focus_row + down, @focus_column + right)}")
 }
 
+// A hint's push is the one that's forecast, so it should be the one that Enter makes.
+task follow_hint {
+  restart on play.hinted
+
+  push = play.hinted else return
+  if not Window.find(".square:focus", "id").is_empty() { Window.focus("cell-{push.to}") }
+}
+
 pub view Chart() {
   <div
     class="chart"

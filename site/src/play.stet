@@ -107,6 +107,7 @@ pub action hint() {
   skip if running
 
   if not @can_push { return }
+  @hinted = none
   push = await find_push(hint_depth) else return
   @hinted = push
   @selected = push.from
