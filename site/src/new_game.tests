@@ -1,4 +1,4 @@
-import test_tabs { becomes_true, css, wait }
+import test_tabs { becomes_true, css, role, wait }
 import ./visits { advice_on, headline, open_game, past, scores, square, start_push }
 
 with test_tabs
@@ -11,6 +11,14 @@ test "a new game can have another rival, who pushes first" {
   expect becomes_true(10s, () => headline(tab) == "Your push")
   expect past(tab).size == 1 and tab.is_disabled("Undo")
   expect scores(tab) == "You 7 aboard, Haumea 7 aboard"
+}
+
+test "the keyboard starts on the rival that's chosen" {
+  set_time_limit(120s)
+  rival = Rival.all[each(0..Rival.all.size)]
+  tab = open_game(rival: rival)
+  tab.press("n")
+  expect tab.is_checked(role(:radio, rival.title)) and tab.is_focused(role(:radio, rival.title))
 }
 
 test "Cancel leaves the game as it was" {
