@@ -25,6 +25,7 @@ pub view NewGameDialog(on.close) {
             name="rival"
             aria-label={choice.title}
             checked={choice == @chosen}
+            autofocus={choice == @chosen}
             on.change={@chosen = choice}
           />
           <span><strong>{choice.title}</strong> " " <span class="muted">{choice.blurb}</span></span>
