@@ -164,3 +164,14 @@ test "with reduced motion the planet keeps still between pushes, but still shows
   expect boulder.r > boulder.b + 80 and ground.r < ground.b
   expect past(tab) == ["Gold F3 → F2"] and keeps_still(tab)
 }
+
+test "with reduced motion the planet doesn't swing round to a boulder that's picked" {
+  tab = open_game()
+  tab.set_reduced_motion(true)
+  face(tab, "F3")
+  tab.click(square("C2"))
+  wait(300ms)
+  first = colors_across(tab)
+  wait(1s)
+  expect colors_across(tab) == first
+}
