@@ -1,3 +1,5 @@
+import random
+
 fn run(edit scene: Scene, planet: Planet) {
   for _ in 0..100 { scene.advance(0.1, planet) }
 }
@@ -43,4 +45,36 @@ test "a calm scene doesn't spin, drift or tremble, but still stretches and sheds
   run(edit scene, thawed(first))
   expect scene.globe(800.0, 500.0).turn == 0.0 and scene.ring_angle() == 0.0
   expect scene.stretch > 0.0 and scene.rocks.count(rock => rock.place is :flying(_, _)) == 2
+}
+
+// Where the ground and each boulder are drawn, with each one's size, tumble and trail.
+fn measures(scene: Scene, planet: Planet) -> List<F64> {
+  globe = scene.globe(800.0, 500.0)
+  sprites = scene.sprites(globe, planet).sorted_by(sprite => sprite.boulder.id)
+  [globe.turn, globe.tilt, globe.stretch, scene.ring_angle()]
+    + sprites.flat_map(it => [it.at.x, it.at.y, it.radius, it.tumble, F64(it.trail.size)])
+}
+
+test "whatever happens in a game, a calm scene has come to rest by the next frame" (
+  seed: Int,
+  gazes: List<Gaze>,
+) {
+  var rng = random.new(seed), game = opening.deal(seed, :gold)
+  var scene = Scene { is_calm: true }
+  while rng.choice(game.pushes()) is some(push) and game.turn(push) is some(turn) {
+    for planet in [turn.pushed] + turn.waves.map(wave => wave.after) {
+      gaze = rng.choice(gazes) else :watching
+      scene.advance(0.016, planet, gaze: gaze)
+      first = measures(scene, planet)
+      scene.advance(0.25, planet, gaze: gaze)
+      for number, later in measures(scene, planet) { expect (later - first[number]).abs() < 1e-9 }
+      for rock in scene.rocks {
+        if rock.place is :aboard(cell, ground, _) {
+          expect planet.pile(cell).boulders().has(rock.boulder) and ground.dot(middle(cell)) > 0.999
+        }
+      }
+    }
+
+    game = turn.after
+  }
 }
