@@ -7,6 +7,9 @@ import ./vector { Vector, direction }
 
 pub const ring_radius = 1.92
 
+// Long enough for any motion to have ended.
+pub const settling_seconds = 60.0
+
 // `launch` is the ground that it left, turned so as to keep still with the ring.
 pub type Place =
   | aboard(cell: Cell, ground: Vector, lift: F64)
@@ -16,7 +19,7 @@ pub data Rock { boulder: Boulder, place: Place }
 
 // A boulder that has long been in the ring.
 pub fn Rock.in_ring(boulder: Boulder) -> Rock {
-  Rock { boulder, place: :flying(direction(0.0, 2.4 * F64(boulder.id)), 60.0) }
+  Rock { boulder, place: :flying(direction(0.0, 2.4 * F64(boulder.id)), settling_seconds) }
 }
 
 // The share of a gap to close in this much time, which gives the same motion at any frame rate.

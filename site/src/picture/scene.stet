@@ -7,7 +7,7 @@ import ../pile { Boulder, Side }
 import ../planet { Planet }
 import ../spin { Band }
 import ./globe { Globe, Spot, middle }
-import ./rock { Rock, easing }
+import ./rock { Rock, easing, settling_seconds }
 
 const resting_tilt = 0.34
 const steepest_tilt = 1.2
@@ -16,7 +16,7 @@ const steepest_tilt = 1.2
 pub type Gaze = watching | riding | facing(Cell)
 
 // `spun` is how far the planet has turned, and `orbit` is how far the viewer has gone round it.
-// In a calm scene nothing moves between pushes.
+// A calm scene shows no motion, and cuts straight to each new picture.
 pub data Scene {
   is_calm: Bool = false,
   seconds: F64 = 0.0,
@@ -46,6 +46,15 @@ pub fn Scene.globe(self, width: F64, height: F64) -> Globe {
 pub fn Scene.ring_angle(self) -> F64 { 0.12 * @seconds - @spun }
 
 pub fn Scene.advance(edit self, seconds: F64, planet: Planet, gaze: Gaze = :watching) {
+  if @is_calm {
+    // A boulder leaves the ground in one step, and comes to rest in the next.
+    for _ in 0..2 { @ease(settling_seconds, planet, gaze) }
+  } else {
+    @ease(seconds, planet, gaze)
+  }
+}
+
+fn Scene.ease(edit self, seconds: F64, planet: Planet, gaze: Gaze) {
   idle_seconds = if @is_calm { 0.0 } else { seconds }
   @seconds += idle_seconds
   @stretch += (F64(Int(planet.band())) / F64(Band.all.size - 1) - @stretch) * easing(seconds, 4.0)
