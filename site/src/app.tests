@@ -7,6 +7,8 @@ import ./visits {
 
 with test_tabs
 
+const style_sheet: Str = embed "../style.css"
+
 test "a boulder is picked, pushed and stacked" {
   tab = open_game()
   expect headline(tab) == "Gold to push"
@@ -213,6 +215,17 @@ test "the page fits a small phone" {
   tab = open_game(rival: :haumea)
   tab.resize(340, 700)
   expect not tab.overflows_horizontally(css("html"))
+}
+
+// Stet draws its notices outside `main`, in colors of their own. A test can read only a canvas's
+// colors, so this one reads the rules.
+test "no background of the page's gets behind a notice's text" {
+  for rule in style_sheet.split('}') {
+    (before, some(body)) = rule.cut_last('{') else continue
+    if not body.contains("background") { continue }
+    selector = before.lines().last() else panic("a rule has a selector")
+    expect [".", ":root", "main"].any(start => selector.trim().starts_with(start))
+  }
 }
 
 test "random use never breaks the page" {
