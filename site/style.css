@@ -27,9 +27,9 @@ main {
 
 main > header { grid-area: header; display: flex; flex-wrap: wrap; align-items: center; justify-content: space-between; gap: 0.3rem 1rem }
 h1, p { margin: 0 }
-dialog { background: #1a1640; border-color: var(--line) }
-button:not(.primary, .ghost, .plain) { background: #352e6b }
-button:not(.primary, .plain, :disabled):hover { background: #453c88 }
+main dialog { background: #1a1640; border-color: var(--line) }
+main :is(.tools, footer) button:not(.primary, .ghost, .plain) { background: #352e6b }
+main :is(.tools, footer) button:not(.primary, .plain, :disabled):hover { background: #453c88 }
 h1 { font-size: 1.55rem; font-weight: 600; color: #f3ecd9 }
 .tools { display: flex; gap: 0.25rem }
 aside { grid-area: aside; display: flex; flex-direction: column; gap: 0.6rem }

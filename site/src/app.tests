@@ -71,6 +71,17 @@ test "a browser that's killed loses no push" {
   expect past(tab) == ["Gold C2 → C3", "Teal A3 → B3", "Gold E2 → E1"]
 }
 
+test "with storage full, the page says so and plays on" {
+  tab = open_game(pushes: "E2-E1")
+  tab.set_storage_full(true)
+  make_pushes(tab, "A3-B3")
+  expect tab.has_text(css("body"), "couldn't be saved")
+  tab.set_storage_full(false)
+  make_pushes(tab, "C2-C3")
+  tab.reload()
+  expect past(tab) == ["Gold C2 → C3", "Teal A3 → B3", "Gold E2 → E1"]
+}
+
 test "a second tab follows the same game" {
   set_time_limit(120s)
   tab = open_game()
