@@ -119,8 +119,13 @@ fn play_beside_model(seed: Int, first: Side, gold_pins: Bool) -> List<Turn> {
     turn = game.turn(push) else panic("an offered push was refused")
     game = turn.after
     turns.push(turn)
+    before = model.rocks
     model.play(side, push)
     expect model_of(game) == model
+    for rock in before {
+      boulder = Boulder { id: rock.id, side: rock.side, weight: rock.weight }
+      expect turn.flings(boulder) == model.rocks.all(kept => kept.id != rock.id)
+    }
   }
 
   turns

@@ -31,6 +31,14 @@ pub proof fn stacks_and_inner_cells_are_safer(safe: Patch, lost: Patch, band: Ba
     or (safe.pile.is_stack() and not lost.pile.is_stack())
 }
 
+// The claim above would still hold if a stack had no more grip than a loose boulder.
+pub proof fn a_stack_holds_one_step_further_out(patch: Patch, band: Band) {
+  spec excess = grid.distance(patch.cell) - band.limit
+  claim if excess <= 0 { not patch.flies_in(band) }
+  claim if excess == 1 { patch.flies_in(band) == (patch.pile.boulders().size == 1) }
+  claim if excess > 1 { patch.flies_in(band) == (patch.pile.boulders().size > 0) }
+}
+
 // What a cell can hold in a band.
 pub type Footing = firm | stacks_only | lost
 
@@ -55,6 +63,12 @@ pub type Planet { pub readonly patches: List<Patch>, pub readonly ice: Size }
 
 // Takes a pile for each cell. It's none for any other number, or for more than a full load.
 pub fn Planet.of(piles: [Pile], ice: Size) -> Planet? {
+  claim (result is not none)
+    == (piles.size == grid.cell_count and piles.sum(pile => pile.weight()) <= full_load)
+  claim if result is some(planet) {
+    planet.ice == ice and every cell, pile in piles { planet.patches[cell].pile == pile }
+  }
+
   if piles.size != grid.cell_count { return none }
   patches = List.filled_by(grid.cell_count, cell => Patch { cell, pile: piles[cell] })
   if patches.sum(patch => patch.pile.weight()) > full_load { return none }
@@ -66,6 +80,12 @@ pub fn Planet.pile(self, cell: Cell) -> Pile { @patches[cell].pile }
 pub fn Planet.total(self) -> Int { @ice + @patches.sum(patch => patch.share()) }
 
 pub fn Planet.band(self) -> Band { spin.band_of(@total()) }
+
+pub proof fn the_spin_comes_from_the_exact_total(planet: Planet) {
+  spec boulders = planet.patches.sum(patch => patch.pile.weight() * grid.distance(patch.cell))
+  claim planet.total() == planet.ice + boulders
+  claim planet.band() == spin.band_of(planet.total())
+}
 
 pub fn Planet.aboard(self, side: Side) -> Int { @patches.sum(patch => patch.pile.count(side)) }
 
