@@ -15,19 +15,14 @@ Record is Json
 pub type Bout { pub readonly setup: Setup, pub readonly turns: List<Turn>, pub readonly game: Game }
   // The turns lead by the rules from the deal to the present game.
   claim @game == position(@setup, @turns, @turns.size)
-  claim every number, turn in @turns {
-    position(@setup, @turns, number) is some(before) and before.turn(turn.push) == turn
-  }
+  claim every number, turn in @turns { position(@setup, @turns, number).turn(turn.push) == turn }
 
 // The game as it stood after this many of the turns.
-spec fn position(setup: Setup, turns: [Turn], count: Int) -> Game? {
+spec fn position(setup: Setup, turns: [Turn], count: Int) -> Game {
   require 0 <= count <= turns.size
 
-  if count == 0 { dealt(setup) } else { turns[count - 1].after }
+  if count == 0 { opening.deal(setup.seed, setup.first) } else { turns[count - 1].after }
 }
-
-// That the deal succeeds is only tested. To a proof, this is none if it doesn't.
-fn dealt(setup: Setup) -> Game? { opening.deal(setup.seed, setup.first) }
 
 pub fn Bout.new(setup: Setup) -> Bout {
   Bout { setup, turns: [], game: opening.deal(setup.seed, setup.first) }
@@ -35,6 +30,10 @@ pub fn Bout.new(setup: Setup) -> Bout {
 
 // Stops at the first push that isn't allowed.
 pub fn Bout.replay(record: Record) -> Bout {
+  // A save that broke these would keep the page from ever opening again.
+  claim terminates
+  claim never panics
+
   claim result.setup == record.setup and result.turns.size <= record.pushes.size
   claim every number, turn in result.turns { turn.push == record.pushes[number] }
   claim if record.pushes.get(result.turns.size) is some(next) { not result.game.allows(next) }
@@ -55,12 +54,11 @@ pub fn Bout.record(self) -> Record {
 }
 
 pub proof fn a_saved_game_plays_back_the_same(bout: Bout) {
-  claim if Bout.replay(bout.record()) returns again { again == bout }
+  claim Bout.replay(bout.record()) == bout
 
-  if Bout.replay(bout.record()) returns again {
-    same_pushes_give_the_same_turns(again, bout, again.turns.size)
-    prove again.turns.size == bout.turns.size
-  }
+  again = Bout.replay(bout.record())
+  same_pushes_give_the_same_turns(again, bout, again.turns.size)
+  prove again.turns.size == bout.turns.size
 }
 
 pub proof fn a_record_reads_back_from_its_json(record: Record) {

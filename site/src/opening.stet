@@ -2,14 +2,16 @@
 // neither side starts with better ground.
 import random
 import ./game { Game }
-import ./grid
+import ./grid { Cell }
 import ./pile { Boulder, Pile, Side, Weight }
-import ./planet { Planet }
+import ./planet { Patch, Planet }
 
 pub const first_ice = 90
 
 // Each of a side's boulders has a weight, and a distance from the axis at which it starts.
 const lineup: List<(Weight, Int)> = [(1, 6), (1, 5), (1, 5), (2, 4), (2, 4), (2, 3), (3, 3)]
+
+const bare_ground = grid.cells.map(cell => Patch { cell })
 
 // Every game is played with the same boulders.
 pub fn boulders_of(side: Side) -> List<Boulder> {
@@ -19,15 +21,103 @@ pub fn boulders_of(side: Side) -> List<Boulder> {
 }
 
 pub fn deal(seed: Int, first: Side) -> Game {
+  claim terminates
+  claim never panics
+  claim result.planet.total() == 184
+  claim every side: Side { result.planet.aboard(side) == 7 }
+  claim is_mirrored(result.planet.patches)
+
+  patches = lay_out(seed)
+  planet = Planet.of(patches.map(patch => patch.pile), first_ice)
+    else panic("the lineup makes a full load")
+  prove planet.patches == patches
+  Game.of(planet, first) else panic("the lineup holds in the first band")
+}
+
+// The patches are in order, and each boulder has its twin on the opposite cell.
+spec fn is_mirrored(patches: [Patch]) -> Bool {
+  patches.size == grid.cell_count and every cell: Cell {
+    (here, there) = (patches[cell].pile, patches[grid.opposite(cell)].pile)
+    patches[cell].cell == cell
+      and here.weight() == there.weight()
+      and here.count(:gold) == there.count(:teal)
+  }
+}
+
+fn is_free(patch: Patch, distance: Int) -> Bool {
+  grid.distance(patch.cell) == distance and patch.pile == :empty
+}
+
+fn lay_out(seed: Int) -> List<Patch> {
+  claim terminates
+  claim never panics
+  claim is_mirrored(result)
+  claim result.sum(patch => patch.pile.weight()) == 24
+  claim result.sum(patch => patch.share()) == 94
+  claim every side: Side { result.sum(patch => patch.pile.count(side)) == 7 }
+
   var rng = random.new(seed)
-  var piles = List.filled(grid.cell_count, Pile.empty)
+  var patches = bare_ground
   for number, (_, distance) in lineup {
-    free = grid.cells.filter(cell => grid.distance(cell) == distance and piles[cell] == :empty)
-    cell = rng.choice(free) else panic("the grid has room for the lineup")
-    piles[cell] = :loose(boulders_of(:gold)[number])
-    piles[grid.opposite(cell)] = :loose(boulders_of(:teal)[number])
+    invariant is_mirrored(patches)
+    invariant patches.sum(patch => patch.pile.weight()) == 2 * lineup[..number].sum(it => it.0)
+    invariant patches.sum(patch => patch.share()) == 2 * lineup[..number].sum(it => it.0 * it.1)
+    invariant every side: Side { patches.sum(patch => patch.pile.count(side)) == number }
+    invariant every ring in 3..=6 {
+      patches.count(patch => is_free(patch, ring))
+        == bare_ground.count(patch => is_free(patch, ring))
+          - 2 * lineup[..number].count(it => it.1 == ring)
+    }
+
+    free = patches.filter(patch => is_free(patch, distance))
+    proof the_grid_has_room_for(number, distance)
+    prove patches.count(patch => is_free(patch, distance))
+      == bare_ground.count(patch => is_free(patch, distance))
+        - 2 * lineup[..number].count(it => it.1 == distance)
+    prove patches.count(patch => is_free(patch, distance)) > 0
+    prove free.size > 0
+
+    // A save has only the seed, and `below` is promised to draw the same in later releases.
+    cell = free[rng.below(free.size)].cell
+    place_twins(edit patches, cell, number)
   }
 
-  planet = Planet.of(piles, first_ice) else panic("the lineup makes a full load")
-  Game.of(planet, first) else panic("the lineup holds in the first band")
+  proof the_lineup_adds_up()
+  patches
+}
+
+proof fn the_lineup_adds_up() {
+  claim lineup.sum(it => it.0) == 12 and lineup.sum(it => it.0 * it.1) == 47
+}
+
+proof fn the_grid_has_room_for(number: Int, ring: Int) {
+  require 0 <= number < lineup.size and ring == lineup[number].1
+
+  claim 3 <= ring <= 6
+  claim bare_ground.count(patch => is_free(patch, ring))
+    > 2 * lineup[..number].count(it => it.1 == ring)
+
+  cases number
+}
+
+fn place_twins(edit patches: List<Patch>, cell: Cell, number: Int) {
+  proved require is_mirrored(patches) and patches[cell].pile == :empty and 0 <= number < lineup.size
+  spec weight = lineup[number].0
+  claim is_mirrored(patches)
+  claim patches.sum(patch => patch.pile.weight())
+    == old patches.sum(patch => patch.pile.weight()) + 2 * weight
+  claim patches.sum(patch => patch.share())
+    == old patches.sum(patch => patch.share()) + 2 * weight * grid.distance(cell)
+  claim every side: Side {
+    patches.sum(patch => patch.pile.count(side))
+      == (old patches).sum(patch => patch.pile.count(side)) + 1
+  }
+
+  claim every ring: Int {
+    patches.count(patch => is_free(patch, ring))
+      == (old patches).count(patch => is_free(patch, ring)) - 2 * Int(ring == grid.distance(cell))
+  }
+
+  patches[cell].pile = :loose(boulders_of(:gold)[number])
+  patches[grid.opposite(cell)].pile = :loose(boulders_of(:teal)[number])
 }
