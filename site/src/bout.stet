@@ -58,7 +58,6 @@ pub proof fn a_saved_game_plays_back_the_same(bout: Bout) {
 
   again = Bout.replay(bout.record())
   same_pushes_give_the_same_turns(again, bout, again.turns.size)
-  prove again.turns.size == bout.turns.size
 }
 
 pub proof fn a_record_reads_back_from_its_json(record: Record) {

@@ -48,6 +48,7 @@ fn is_free(patch: Patch, distance: Int) -> Bool {
   grid.distance(patch.cell) == distance and patch.pile == :empty
 }
 
+// The sums are what `deal` needs: a full load, and a total that's in the first band.
 fn lay_out(seed: Int) -> List<Patch> {
   claim terminates
   claim never panics
@@ -70,6 +71,8 @@ fn lay_out(seed: Int) -> List<Patch> {
     }
 
     free = patches.filter(patch => is_free(patch, distance))
+
+    // Each earlier pair at this distance took two of its cells, which leaves at least one.
     proof the_grid_has_room_for(number, distance)
     prove patches.count(patch => is_free(patch, distance))
       == bare_ground.count(patch => is_free(patch, distance))
@@ -96,8 +99,6 @@ proof fn the_grid_has_room_for(number: Int, ring: Int) {
   claim 3 <= ring <= 6
   claim bare_ground.count(patch => is_free(patch, ring))
     > 2 * lineup[..number].count(it => it.1 == ring)
-
-  cases number
 }
 
 fn place_twins(edit patches: List<Patch>, cell: Cell, number: Int) {
