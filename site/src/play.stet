@@ -49,9 +49,8 @@ pub live options = @bout.game.pushes()
 pub live preview = @options.first_where(turn => turn.push.to == @pointed)
 
 fn saved_bout() -> Bout {
-  Bout.replay(@saved.found
-    else @saved_earlier.found
-    else Record { setup: Setup { seed: new_seed() } })
+  found = @saved.found else @saved_earlier.found
+  Bout.replay(found else Record { setup: Setup { seed: new_seed() } })
 }
 
 fn save() { @saved.set(@bout.record()) }
@@ -107,6 +106,8 @@ pub action hint() {
   skip if running
 
   if not @can_push { return }
+
+  // The map's focus follows a change in this, even if the same hint is asked for again.
   @hinted = none
   push = await find_push(hint_depth) else return
   @hinted = push

@@ -116,9 +116,9 @@ test "each tab shows every wave once and in order, whichever tab made the push" 
 }
 
 // A worker that starts, and then fails to search.
-data NoWorker {}
+data FailingWorker {}
 
-NoWorker is Background {
+FailingWorker is Background {
   fn start(self) -> Background.start { :ready }
 
   fn best_push(self, _record: Record, _depth: Int, _seed: Int) -> Background.best_push {
@@ -126,7 +126,8 @@ NoWorker is Background {
   }
 }
 
-test "without a worker, the page finds the same reply" with test_tabs, Background = NoWorker {} {
+test "if its worker fails, the page finds the same reply"
+    with test_tabs, Background = FailingWorker {} {
   tab = open_game(pushes: crossroads, rival: :comet)
   expect push_number(tab, 12) == "Comet B4 → B5"
   expect Background.best_push.calls.size == 1
