@@ -7,7 +7,11 @@ three boulders aboard wins. Play the page, at one of three strengths, or a frien
 Click a boulder and then a lit cell, on the planet or on the flat map. Each lit cell on the map shows
 the total that the push would end on, and the boulders that each side would lose. Drag the planet to
 look round it. On the map, the arrow keys move and Enter picks. U undoes, H gives a hint, N starts a
-new game and ? shows the rules. The game is kept in the browser from its first push.
+new game and ? shows the rules. After a hint on the map, Enter makes its push.
+
+The game is kept in the browser from its first push, even through a crash. Every tab shows the same
+game, and a hidden one is silent. With reduced motion, the planet doesn't spin, and the picture cuts
+straight to each pick, push and wave.
 
     stet run --watch    # serves the page
     stet prove          # proves the claims
@@ -31,16 +35,29 @@ It's written in Stet, whose pages are experimental. It has been tried only in Ch
 6. **The winner** is the last side with three aboard. The first wave that puts a side out decides,
    even if a later one takes the winner below three too. If one wave puts both out, it's a draw.
 
-The brief leaves ties and stalling open. The draw and the ice are this page's answers to those.
+## Questions for the owner
+
+- **Should a winner have to end with three aboard?** Rule 6 takes "the last side with three" at its
+  word, so a winner can end with fewer than the loser. On seed 1, C2-C1 B2-B1 C1-N C3-C2 N-D1 D4-D5
+  E4-E5 B1-B2 E5-S D5-S A2-B2 crowns Teal with one boulder against Gold's two. The other way is to
+  judge after the last wave, which would make that a draw.
+- **Are the draw and the ice wanted?** The brief leaves ties and stalling open, and these are the
+  page's answers. Without the ice, a game could go on forever.
+- **Should a game that's replaced or undone be recoverable?** Start replaces the game with no further
+  warning, and there's no Redo.
 
 ## What's proved
 
+- Every seed deals a game, with seven boulders a side and a total of 184. Each boulder has a twin of
+  the other side and the same weight, as far from the axis.
 - A push is accepted exactly when it's that side's turn and top boulder, and the cell is adjacent and
   not full. It moves that one boulder, and changes the total by its weight times the change in
   distance, less the ice that boils off.
-- A total lies within its band, and a lower total never spins slower.
+- The spin comes from the ice plus each weight times its distance. That total lies within its band,
+  and a lower one never spins slower.
 - A wave removes just the piles that were over the limit before any of them left. Waves follow one
   another until nothing is over the limit, and always come to an end.
+- A loose boulder holds up to the limit, and a stack exactly one step further.
 - A pile that flies off is further out than any that holds, unless it's loose and that one is a stack.
 - Play goes on exactly while both sides have three aboard. A winner had three after a wave that left
   the other side with fewer, and a draw needs one wave to have put both out.
@@ -55,26 +72,27 @@ The brief leaves ties and stalling open. The draw and the ice are this page's an
 - Within its depth, it takes the quickest win that it can force, avoids a forced loss if it can, and
   otherwise puts the loss off for longest.
 - A game's record reads back from its JSON, and plays back to the same game with the same turns. A
-  record with an impossible push is played up to that push.
+  record with an impossible push is played up to that push, and none makes the playing back panic.
 - Undo gives back exactly the position before a person's last push, so it never hands the turn to
   the page. If no person has pushed, it changes nothing.
 
 The proofs stop at the page's state and views. They take the grid's distances and neighbors, the
-bands' numbers and the search's scores for unfinished games as given. Those about saving and Undo
-suppose that the deal and the playing back don't panic. The search is proved not to, unless it runs
-out of stack, but not how long it takes.
+bands' numbers, the sum that counts a side's boulders and the search's scores for unfinished games as
+given. The search is proved not to panic, unless it runs out of stack, but not how long it takes.
 
 ## What's only tested
 
 - The numbers themselves: the distances, which cells are neighbors and the limits. Random games are
-  compared with a separate, plain model, in their pushes, boulders, turns and winner.
-- That the deal succeeds and is fair, and that an old save opens on the same one.
+  compared with a separate, plain model, in their pushes, boulders, turns and winner, and in which
+  boulders a forecast marks.
+- That the chosen side pushes first, and that an old save opens on the same deal.
 - How the search scores an unfinished game, including boulders of its own that a later wave would take.
 - That the page searches when it's its turn, to its rival's depth, or four pushes ahead for a hint.
-- That it plays on without a worker. A stand-in says that none loaded, so no real failure is tried.
+- That it plays on if its worker fails, or hasn't started in five seconds, and that a game outlasts
+  a crash. The tests use stand-ins, and the real failures have been tried only by hand.
 - All that the page shows and does: the map, gauge, forecasts, pointer, keys and hints, when it saves
   and undoes, two tabs on one game, and keeping the planet still for reduced motion. The canvas is
-  checked at a few pixels and by its geometry. How the sounds sound isn't tested.
+  checked at a few pixels and by its geometry. The sounds aren't tested.
 
 ## The code
 
