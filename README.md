@@ -22,6 +22,8 @@ It's written in Stet, whose pages are experimental. It has been tried only in Ch
 
 ## The rules
 
+There are two sets. These are **Classic**.
+
 1. **The grid** has a cell on each pole and five rings of six. A cell's distance from the axis is 0
    on a pole, and 1, 3 or 5 on the rings. It's one more in the two columns that run out to the tips.
 2. **A push** moves one of your boulders to a neighboring cell that's empty or has one boulder. The
@@ -35,16 +37,25 @@ It's written in Stet, whose pages are experimental. It has been tried only in Ch
 6. **The winner** is the last side with three aboard. The first wave that puts a side out decides,
    even if a later one takes the winner below three too. If one wave puts both out, it's a draw.
 
-## Questions for the owner
+**Rough** is Classic with these changes.
 
-- **Should a winner have to end with three aboard?** Rule 6 takes "the last side with three" at its
-  word, so a winner can end with fewer than the loser. On seed 1, C2-C1 B2-B1 C1-N C3-C2 N-D1 D4-D5
-  E4-E5 B1-B2 E5-S D5-S A2-B2 crowns Teal with one boulder against Gold's two. The other way is to
-  judge after the last wave, which would make that a draw.
-- **Are the draw and the ice wanted?** The brief leaves ties and stalling open, and these are the
-  page's answers. Without the ice, a game could go on forever.
-- **Should a game that's replaced or undone be recoverable?** Start replaces the game with no further
-  warning, and there's no Redo.
+1. **A shove.** A push is a shove when the top boulder of the cell that it enters is the other
+   side's and is strictly lighter, and the cell beyond has fewer than two boulders. That boulder is
+   knocked to the cell beyond, and the pusher takes its place, even on top of a stack. It isn't
+   optional. Any other push is allowed or refused as in Classic.
+2. **The cell beyond** is the next in a straight line: on round the ring, or on along the column,
+   which ends at a pole. A shove into a pole comes out in the opposite column (A and D, B and E, C
+   and F). One from a pole goes on down the column that it enters.
+3. **No chains.** The shoved boulder lands on top of any boulder there, and shoves nothing.
+4. **One push.** Both boulders move before the spin is worked out, and waves follow as usual. A side
+   whose only pushes are shoves doesn't miss its turn.
+5. **Fast boil.** A push that starts with the total below 100 boils off 2 ice, or all that's left if
+   that's less.
+
+A first visit gets Rough, and a game that was saved before there was a choice is Classic. The new
+game's dialog starts on the present game's rules, and Play again keeps them. They stay with a game
+through a reload, Undo and a second tab. Rivals and hints play by them, and the quickest win is the
+one with the fewest pushes, however much ice those boil off.
 
 ## What's proved
 
