@@ -64,6 +64,15 @@ pub proof fn no_neighbor_is_left_out(cell: Cell) {
   }
 }
 
+// The next cell in a straight line, after a step between two neighbors.
+pub fn beyond(from: Cell, to: Cell) -> Cell {
+  claim if are_adjacent(from, to) { are_adjacent(to, result) and result != from and result != to }
+
+  if is_pole(to) { return cell_at(row(from), column(from) + columns / 2) }
+  eastward = if is_pole(from) { 0 } else { column(to) - column(from) }
+  cell_at(2 * row(to) - row(from), column(to) + eastward)
+}
+
 // The cell that's straight through the planet's center from this one.
 pub fn opposite(cell: Cell) -> Cell {
   claim result != cell and distance(result) == distance(cell)
