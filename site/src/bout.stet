@@ -21,11 +21,11 @@ pub type Bout { pub readonly setup: Setup, pub readonly turns: List<Turn>, pub r
 spec fn position(setup: Setup, turns: [Turn], count: Int) -> Game {
   require 0 <= count <= turns.size
 
-  if count == 0 { opening.deal(setup.seed, setup.first) } else { turns[count - 1].after }
+  if count == 0 { opening.deal(setup.seed, setup.first, :classic) } else { turns[count - 1].after }
 }
 
 pub fn Bout.new(setup: Setup) -> Bout {
-  Bout { setup, turns: [], game: opening.deal(setup.seed, setup.first) }
+  Bout { setup, turns: [], game: opening.deal(setup.seed, setup.first, :classic) }
 }
 
 // Stops at the first push that isn't allowed.

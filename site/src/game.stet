@@ -3,7 +3,7 @@ import ./ending
 import ./grid
 import ./gridlock
 import ./pile { Boulder, Side }
-import ./planet { Planet, Push, Wave, enough_ice_holds_everything }
+import ./planet { Planet, Push, Shove, Wave, enough_ice_holds_everything }
 
 // A side is out as soon as it has fewer than this aboard.
 pub const fewest_aboard = 3
@@ -19,8 +19,16 @@ pub type Game { pub readonly planet: Planet, pub readonly standing: Standing }
   // No game ends while the ice alone keeps the planet in its slowest band.
   claim @standing is :to_push(_) or @planet.ice < 175
 
-// A push, the planet just after it, the waves that it set off, and the game that's left.
-pub data Turn { side: Side, push: Push, pushed: Planet, waves: List<Wave>, after: Game }
+// A push and its shove, the planet just after them, the waves that follow, and the game that's
+// left.
+pub data Turn {
+  side: Side,
+  push: Push,
+  shove: Shove?,
+  pushed: Planet,
+  waves: List<Wave>,
+  after: Game,
+}
 
 fn is_in(planet: Planet, side: Side) -> Bool { planet.aboard(side) >= fewest_aboard }
 
@@ -46,7 +54,7 @@ pub spec fn Game.allows(self, push: Push) -> Bool {
   @mover() is some(side)
     and @planet.pile(push.from).top()?.side == side
     and grid.are_adjacent(push.from, push.to)
-    and @planet.pile(push.to) is :empty | :loose(_)
+    and (@planet.pile(push.to) is :empty | :loose(_) or @planet.is_shove(push))
 }
 
 pub fn Game.pushes(self) -> List<Push> {
@@ -63,10 +71,13 @@ pub fn Game.turn(self, push: Push) -> Turn? {
   claim (result is not none) == @allows(push)
   claim if result is some(turn) { turn.side == @mover() and turn.push == push }
   claim if result is some(turn) {
-    turn.pushed == @planet.pushed(turn.side, push)
+    turn.shove == @planet.shove(push)
+      and turn.pushed == @planet.pushed(turn.side, push)
       and turn.waves == turn.pushed.waves()
       and turn.after.planet == (turn.waves.last()?.after else turn.pushed)
   }
+
+  claim if result is some(turn) { turn.after.planet.rules == @planet.rules }
 
   // Each turn uses up one of the ice, so a game has no more turns than it had ice.
   claim if result is some(turn) { turn.after.planet.ice == @planet.ice - 1 }
@@ -108,7 +119,7 @@ pub fn Game.turn(self, push: Push) -> Turn? {
   }
 
   after = Game { planet, standing }
-  Turn { side, push, pushed, waves, after }
+  Turn { side, push, shove: @planet.shove(push), pushed, waves, after }
 }
 
 // A side that has no push misses its turn.

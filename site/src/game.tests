@@ -1,7 +1,8 @@
 import random
 import ./grid
 import ./opening
-import ./sketches { game_of, push_of, sketch, turn_of }
+import ./rule_set { RuleSet }
+import ./sketches { cell_named, game_of, push_of, sketch, turn_of }
 
 test "sides take turns, and can't push out of turn" {
   game = game_of("A1:g1 B1:g1 C1:g1 A5:t1 B5:t1 C5:t1", 200)
@@ -38,10 +39,65 @@ test "it's a draw if one wave takes both sides below three" {
   expect turn_of(game, "A1-N").after.standing == :drawn
 }
 
+fn rough(text: Str, ice: Size) -> Game { game_of(text, ice, rules: :rough) }
+
+fn pile_after(turn: Turn, name: Str) -> Text {
+  sketch([turn.after.planet.patches[cell_named(name)]])
+}
+
+test "a heavier boulder shoves under Rough, and stacks under Classic" {
+  shove = turn_of(opening.deal(1, :gold, :rough), "A2-B2")
+  expect ["A2", "B2", "C2"].map(name => pile_after(shove, name)) == ["", "B2:g3", "C2:g2t2"]
+  expect shove.after.planet.total() == 184
+  stack = turn_of(opening.deal(1, :gold, :classic), "A2-B2")
+  expect pile_after(stack, "B2") == "B2:t2g3" and stack.after.planet.total() == 186
+}
+
+test "an equal weight stacks, and a shove goes on along a column" {
+  game = opening.deal(1, :gold, :rough)
+  stack = turn_of(game, "C2-B2")
+  expect pile_after(stack, "B2") == "B2:t2g2" and stack.after.planet.total() == 185
+  shove = turn_of(game, "A2-A3")
+  expect pile_after(shove, "A4") == "A4:t1" and shove.after.planet.total() == 187
+}
+
+test "a stack's top is shoved over the pole, by a push that Classic refuses" {
+  piles = "N:g1t2 A1:g3 A5:g2 C5:t1 S:t2"
+  after = turn_of(rough(piles, 70), "A1-N").after.planet
+  expect sketch(after.patches) == "N:g1g3 D1:t2 A5:g2 C5:t1 S:t2"
+  expect game_of(piles, 70).turn(push_of("A1-N")) is none
+}
+
+test "with a stack beyond, a push is refused or stacks, as in Classic" {
+  expect rough("N:g1t2 A1:g3 D1:t1t1 A5:g2 S:t2", 70).turn(push_of("A1-N")) is none
+  stack = turn_of(rough("N:t2 A1:g3 D1:t1t1 A5:g2 S:g1", 70), "A1-N")
+  expect pile_after(stack, "N") == "N:t2g3" and stack.shove is none
+}
+
+test "a boulder that's shoved from a pole's side can fly off, and lose the game" {
+  turn = turn_of(rough("N:g3 A1:t2 A5:g2 C5:t1 D5:g1 S:t2", 70), "N-A1")
+  expect turn.shove?.landing == cell_named("A2")
+  expect turn.waves.map(wave => sketch(wave.flung)) == ["A2:t2"]
+  expect turn.after.standing == :won(:gold)
+}
+
+test "a shoved boulder shoves nothing, though it's the heavier" {
+  turn = turn_of(rough("A1:g3 B1:t2 C1:g1 A5:g1 C5:t1 S:t1", 200), "A1-B1")
+  expect sketch(turn.after.planet.patches) == "B1:g3 C1:g1t2 A5:g1 C5:t1 S:t1"
+}
+
+test "a side whose only pushes are shoves doesn't miss its turn" {
+  piles = "N:g1g1 A1:t3 B1:t1g2 F1:t1g2 A2:g2g3 S:g1"
+  game = turn_of(rough(piles, 60), "S-A5").after
+  expect game.mover() == :teal and game.pushes() == ["A1-N", "A1-B1", "A1-F1"].map(push_of)
+  expect game.pushes().all(push => game.turn(push)?.shove is not none)
+  expect turn_of(game_of(piles, 60), "S-A5").after.mover() == :gold
+}
+
 // A plain model of the rules, which shares no code with the real ones. A rock's level is 1 if it's
 // the top of a stack.
 data Rock { id: Int, side: Side, weight: Int, cell: Int, level: Int }
-data Model { rocks: List<Rock>, ice: Int, standing: Standing }
+data Model { rocks: List<Rock>, ice: Int, standing: Standing, is_rough: Bool }
 
 fn model_distance(cell: Int) -> Int { Int("01211213433435655653433431211210"[cell] - '0') }
 
@@ -53,19 +109,39 @@ fn model_neighbors(cell: Int) -> List<Int> {
   [max(cell - 6, 0), west, east, min(cell + 6, 31)]
 }
 
+// A line goes on to the neighbor that faces the one it came from.
+fn model_beyond(push: Push) -> Int {
+  around = model_neighbors(push.to)
+  came = around.find(push.from) else panic("a push is between neighbors")
+  around[if around.size == 6 { (came + 3) % 6 } else { 3 - came }]
+}
+
 fn Model.height(self, cell: Int) -> Int { @rocks.count(rock => rock.cell == cell) }
+
+fn Model.top(self, cell: Int) -> Rock? {
+  @rocks.filter(rock => rock.cell == cell).max_by(rock => rock.level)
+}
+
+fn Model.shoved(self, push: Push) -> Rock? {
+  (pusher, other) = (try @top(push.from), try @top(push.to))
+  gives_way = other.side != pusher.side and other.weight < pusher.weight
+  if @is_rough and gives_way and @height(model_beyond(push)) < 2 { other } else { none }
+}
 
 fn Model.pushes(self, side: Side) -> List<Push> {
   @rocks
     .filter(rock => rock.side == side and rock.level == @height(rock.cell) - 1)
     .flat_map(rock => model_neighbors(rock.cell).map(to => Push { from: rock.cell, to }))
-    .filter(push => @height(push.to) < 2)
+    .filter(push => @height(push.to) < 2 or @shoved(push) is not none)
     .sorted_by(push => (push.from, push.to))
 }
 
 fn Model.play(edit self, side: Side, push: Push) {
-  (top, landing) = (@height(push.from) - 1, @height(push.to))
+  (top, shoved) = (@height(push.from) - 1, @shoved(push))
+  landing = shoved?.level else @height(push.to)
+  (beyond, height_beyond) = (model_beyond(push), @height(model_beyond(push)))
   for edit rock in @rocks {
+    if rock.id == shoved?.id { (rock.cell, rock.level) = (beyond, height_beyond) }
     if rock.cell == push.from and rock.level == top { (rock.cell, rock.level) = (push.to, landing) }
   }
 
@@ -100,15 +176,26 @@ fn model_of(game: Game) -> Model {
     }
   }
 
-  Model { rocks: rocks.sorted_by(rock => rock.id), ice: game.planet.ice, standing: game.standing }
+  Model {
+    rocks: rocks.sorted_by(rock => rock.id),
+    ice: game.planet.ice,
+    standing: game.standing,
+    is_rough: game.planet.rules == :rough,
+  }
 }
 
 // Plays a random game beside the model, and returns its turns. A turn is hardly ever missed unless
 // Gold pins whenever it can.
-fn play_beside_model(seed: Int, first: Side, gold_pins: Bool) -> List<Turn> {
+fn play_beside_model(seed: Int, first: Side, gold_pins: Bool, rules: RuleSet) -> List<Turn> {
   every_push = grid.cells.flat_map(from => grid.cells.map(to => Push { from, to }))
-  var rng = random.new(seed), game = opening.deal(seed, first), turns = List<Turn>()
-  var model = Model { rocks: model_of(game).rocks, ice: 90, standing: :to_push(first) }
+  var rng = random.new(seed), game = opening.deal(seed, first, rules), turns = List<Turn>()
+  var model = Model {
+    rocks: model_of(game).rocks,
+    ice: 90,
+    standing: :to_push(first),
+    is_rough: rules == :rough,
+  }
+
   while game.mover() is some(side) {
     pushes = game.pushes()
     expect pushes == model.pushes(side)
@@ -120,6 +207,8 @@ fn play_beside_model(seed: Int, first: Side, gold_pins: Bool) -> List<Turn> {
     game = turn.after
     turns.push(turn)
     before = model.rocks
+    expect turn.shove?.boulder.id == model.shoved(push)?.id
+    expect turn.shove is none or turn.shove?.landing == model_beyond(push)
     model.play(side, push)
     expect model_of(game) == model
     for rock in before {
@@ -136,12 +225,17 @@ test "random games match a plain model in their pushes, boulders, turns and winn
   first: Side,
   gold_pins: Bool,
 ) {
-  expect play_beside_model(seed, first, gold_pins).size <= 90
+  for rules in RuleSet.all {
+    expect play_beside_model(seed, first, gold_pins, rules).size <= 90
+  }
 }
 
 test "the model agrees on a missed turn, and on each kind of ending" {
   set_time_limit(120s)
-  turns = List.filled_by(200, seed => seed).flat_map(seed => play_beside_model(seed, :gold, true))
+  rules = each(RuleSet.classic, RuleSet.rough)
+  turns =
+    List.filled_by(200, seed => seed).flat_map(seed => play_beside_model(seed, :gold, true, rules))
+  expect turns.any(turn => turn.shove is not none) == (rules == :rough)
   expect turns.any(turn => turn.after.mover() == turn.side)
   for standing in [Standing.won(:gold), :won(:teal), :drawn] {
     expect turns.any(turn => turn.after.standing == standing)

@@ -5,6 +5,7 @@ import ./game { Game }
 import ./grid { Cell }
 import ./pile { Boulder, Pile, Side, Weight }
 import ./planet { Patch, Planet }
+import ./rule_set { RuleSet }
 
 pub const first_ice = 90
 
@@ -20,15 +21,15 @@ pub fn boulders_of(side: Side) -> List<Boulder> {
   })
 }
 
-pub fn deal(seed: Int, first: Side) -> Game {
+pub fn deal(seed: Int, first: Side, rules: RuleSet) -> Game {
   claim terminates
   claim never panics
-  claim result.planet.total() == 184
+  claim result.planet.total() == 184 and result.planet.rules == rules
   claim every side: Side { result.planet.aboard(side) == 7 }
   claim is_mirrored(result.planet.patches)
 
   patches = lay_out(seed)
-  planet = Planet.of(patches.map(patch => patch.pile), first_ice)
+  planet = Planet.of(patches.map(patch => patch.pile), first_ice, rules)
     else panic("the lineup makes a full load")
   prove planet.patches == patches
   Game.of(planet, first) else panic("the lineup holds in the first band")

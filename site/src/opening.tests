@@ -1,5 +1,10 @@
-test "both sides start on equal ground, with a total of 184" (seed: Int, first: Side) {
-  game = deal(seed, first)
+test "both sides start on equal ground, with a total of 184" (
+  seed: Int,
+  first: Side,
+  rules: RuleSet,
+) {
+  game = deal(seed, first, rules)
+  expect game.planet.patches == deal(seed, first, :classic).planet.patches
   expect game.mover() == first
   expect game.planet.total() == 184
   expect game.planet.aboard(:gold) == 7 and game.planet.aboard(:teal) == 7
@@ -10,4 +15,4 @@ test "both sides start on equal ground, with a total of 184" (seed: Int, first: 
   }
 }
 
-expect deal(1, :gold) != deal(2, :gold)
+expect deal(1, :gold, :classic) != deal(2, :gold, :classic)

@@ -1,6 +1,7 @@
 // The planet's physics: its total, a push, and the boulders that fly off.
 import ./grid { Cell }
-import ./pile { Pile, Side }
+import ./pile { Boulder, Pile, Side }
+import ./rule_set { RuleSet }
 import ./spin { Band }
 
 // A stack holds this much further from the axis than a loose boulder does.
@@ -13,6 +14,9 @@ pub const full_load = 24
 pub data Patch { key cell: Cell, pile: Pile = :empty }
 
 pub data Push { from: Cell, to: Cell }
+
+// The boulder that a push knocks out of its way, and where that lands.
+pub data Shove { boulder: Boulder, landing: Cell }
 
 // The patch's share of the total.
 pub fn Patch.share(self) -> Int { @pile.weight() * grid.distance(@cell) }
@@ -56,23 +60,29 @@ pub fn footing(cell: Cell, band: Band) -> Footing {
 }
 
 // The ice is a weight at distance 1. Each push boils one off, so that nobody can stall forever.
-pub type Planet { pub readonly patches: List<Patch>, pub readonly ice: Size }
+pub type Planet {
+  pub readonly patches: List<Patch>,
+  pub readonly ice: Size,
+  pub readonly rules: RuleSet,
+}
   claim @patches.size == grid.cell_count
   claim every cell, patch in @patches { patch.cell == cell }
   claim @patches.sum(patch => patch.pile.weight()) <= full_load
 
 // Takes a pile for each cell. It's none for any other number, or for more than a full load.
-pub fn Planet.of(piles: [Pile], ice: Size) -> Planet? {
+pub fn Planet.of(piles: [Pile], ice: Size, rules: RuleSet) -> Planet? {
   claim (result is not none)
     == (piles.size == grid.cell_count and piles.sum(pile => pile.weight()) <= full_load)
   claim if result is some(planet) {
-    planet.ice == ice and every cell, pile in piles { planet.patches[cell].pile == pile }
+    planet.ice == ice
+      and planet.rules == rules
+      and every cell, pile in piles { planet.patches[cell].pile == pile }
   }
 
   if piles.size != grid.cell_count { return none }
   patches = List.filled_by(grid.cell_count, cell => Patch { cell, pile: piles[cell] })
   if patches.sum(patch => patch.pile.weight()) > full_load { return none }
-  Planet { patches, ice }
+  Planet { patches, ice, rules }
 }
 
 pub fn Planet.pile(self, cell: Cell) -> Pile { @patches[cell].pile }
@@ -97,10 +107,34 @@ pub proof fn enough_ice_holds_everything(planet: Planet) {
   claim if planet.ice >= 175 { planet.is_at_rest() }
 }
 
+// The rule for a shove, kept apart from `Planet.shove` so that a slip there breaks a claim.
+pub spec fn Planet.is_shove(self, push: Push) -> Bool {
+  @rules == :rough
+    and @pile(push.from).top() is some(pusher)
+    and @pile(push.to).top() is some(other)
+    and other.side == pusher.side.other()
+    and other.weight < pusher.weight
+    and @pile(grid.beyond(push.from, push.to)).boulders().size < 2
+}
+
+pub fn Planet.shove(self, push: Push) -> Shove? {
+  claim (result is not none) == @is_shove(push)
+  claim if result is some(shove) {
+    shove.boulder == @pile(push.to).top() and shove.landing == grid.beyond(push.from, push.to)
+  }
+
+  if @rules == :classic { return none }
+  boulder = try @pile(push.to).top()
+  pusher = try @pile(push.from).top()
+  if boulder.side == pusher.side or boulder.weight >= pusher.weight { return none }
+  landing = grid.beyond(push.from, push.to)
+  if @pile(landing).is_stack() { none } else { Shove { boulder, landing } }
+}
+
 pub fn Planet.allows(self, side: Side, push: Push) -> Bool {
   @pile(push.from).top()?.side == side
     and grid.are_adjacent(push.from, push.to)
-    and not @pile(push.to).is_stack()
+    and (not @pile(push.to).is_stack() or @shove(push) is not none)
 }
 
 pub spec fn Planet.has_a_push(self, side: Side) -> Bool {
@@ -137,28 +171,51 @@ pub fn Planet.pushes(self, side: Side) -> List<Push> {
 pub fn Planet.pushed(self, side: Side, push: Push) -> Planet {
   require @allows(side, push)
 
-  // One boulder moves, and every other stays where it was.
+  // One boulder moves, or two in a shove, and every other stays where it was.
+  spec shoves = @is_shove(push)
+  spec beyond = grid.beyond(push.from, push.to)
   claim result.pile(push.from) == @pile(push.from).without_top()
-  claim result.pile(push.to).without_top() == @pile(push.to)
+  claim result.pile(push.to).without_top()
+    == if shoves { @pile(push.to).without_top() } else { @pile(push.to) }
   claim result.pile(push.to).top() == @pile(push.from).top()
+  claim if shoves {
+    result.pile(beyond).without_top() == @pile(beyond)
+      and result.pile(beyond).top() == @pile(push.to).top()
+  }
+
   claim every cell: Cell {
-    cell == push.from or cell == push.to or result.pile(cell) == @pile(cell)
+    is_touched = cell == push.from or cell == push.to or (shoves and cell == beyond)
+    is_touched or result.pile(cell) == @pile(cell)
   }
 
   claim result.aboard(:gold) == @aboard(:gold) and result.aboard(:teal) == @aboard(:teal)
   claim result.ice == max(@ice - 1, 0)
+  claim result.rules == @rules
 
-  // Apart from the ice, the total changes by the boulder's weight for each step out from the axis.
-  spec steps_out = grid.distance(push.to) - grid.distance(push.from)
-  claim if @pile(push.from).top() is some(moved) {
-    result.total() - result.ice == @total() - @ice + moved.weight * steps_out
-  }
+  // Apart from the ice, the total changes by just the boulders that move.
+  spec shoved_gain = if shoves { gain(@pile(push.to), push.to, beyond) } else { 0 }
+  claim result.total() - result.ice
+    == @total() - @ice + gain(@pile(push.from), push.from, push.to) + shoved_gain
 
-  boulder = @pile(push.from).top() else panic("an allowed push has a boulder")
   var patches = @patches
-  patches[push.from].pile = @pile(push.from).without_top()
-  patches[push.to].pile = @pile(push.to).with_top(boulder)
-  Planet { patches, ice: max(@ice - 1, 0) }
+  if @shove(push) is some(shove) { move_top(edit patches, push.to, shove.landing) }
+  move_top(edit patches, push.from, push.to)
+  Planet { patches, ice: max(@ice - 1, 0), rules: @rules }
+}
+
+// What moving a pile's top boulder adds to the total: its weight, for each step out from the axis.
+spec fn gain(pile: Pile, from: Cell, to: Cell) -> Int {
+  if pile.top() is some(moved) {
+    moved.weight * (grid.distance(to) - grid.distance(from))
+  } else {
+    0
+  }
+}
+
+fn move_top(edit patches: List<Patch>, from: Cell, to: Cell) {
+  boulder = patches[from].pile.top() else panic("there's a boulder to move")
+  patches[from].pile = patches[from].pile.without_top()
+  patches[to].pile = patches[to].pile.with_top(boulder)
 }
 
 // The piles that can't hold at the present spin.
@@ -186,7 +243,7 @@ pub fn Planet.shed(self) -> Planet {
     result.pile(cell) == if @patches[cell].flies_in(@band()) { :empty } else { @pile(cell) }
   }
 
-  claim result.ice == @ice
+  claim result.ice == @ice and result.rules == @rules
   claim result.aboard(:gold) <= @aboard(:gold) and result.aboard(:teal) <= @aboard(:teal)
 
   band = @band()
@@ -194,7 +251,7 @@ pub fn Planet.shed(self) -> Planet {
     if patch.flies_in(band) { Patch { cell: patch.cell } } else { patch }
   })
 
-  Planet { patches, ice: @ice }
+  Planet { patches, ice: @ice, rules: @rules }
 }
 
 // One wave of boulders: the band that threw them, where they were, and what they left behind.
@@ -205,7 +262,7 @@ pub data Wave { band: Band, flung: List<Patch>, after: Planet }
 pub fn Planet.waves(self) -> List<Wave> {
   claim terminates
   claim (result.last()?.after else self).is_at_rest()
-  claim every wave in result { wave.after.ice == @ice }
+  claim every wave in result { wave.after.ice == @ice and wave.after.rules == @rules }
   claim every wave in result {
     wave.after.aboard(:gold) <= @aboard(:gold) and wave.after.aboard(:teal) <= @aboard(:teal)
   }

@@ -42,7 +42,7 @@ fn is_as_good_as_minimax(game: Game, depth: Int) -> Bool {
 
 test "pruning never loses the best push" {
   set_time_limit(120s)
-  var game = opening.deal(each(0..3), :gold)
+  var game = opening.deal(each(0..3), :gold, :classic)
   while game.mover() is not none {
     expect is_as_good_as_minimax(game, if game.planet.ice % 8 == 0 { 3 } else { 2 })
     game = chosen_turn(game, 1, 0).after
@@ -54,7 +54,7 @@ test "the search allows for a side that misses its turn" {
 }
 
 fn match_between(gold_depth: Int, teal_depth: Int, seed: Int) -> Game {
-  var game = opening.deal(seed, if seed % 2 == 0 { :gold } else { :teal })
+  var game = opening.deal(seed, if seed % 2 == 0 { :gold } else { :teal }, :classic)
   while game.mover() is some(side) {
     depth = if side == :gold { gold_depth } else { teal_depth }
     game = chosen_turn(game, depth, seed + game.planet.ice).after

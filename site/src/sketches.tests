@@ -4,6 +4,7 @@ import ./game { Game, Turn }
 import ./grid { Cell }
 import ./pile { Boulder, Pile, Side }
 import ./planet { Patch, Planet, Push }
+import ./rule_set { RuleSet }
 
 pub fn short_name(cell: Cell) -> Text {
   if grid.is_pole(cell) { grid.name(cell).first_bytes(1) } else { grid.name(cell) }
@@ -19,7 +20,7 @@ pub fn push_of(text: Str) -> Push {
   Push { from: cell_named(from), to: cell_named(to) }
 }
 
-pub fn planet_of(text: Str, ice: Size = 0) -> Planet {
+pub fn planet_of(text: Str, ice: Size = 0, rules: RuleSet = :classic) -> Planet {
   var piles = List.filled(grid.cell_count, Pile.empty), id = 0
   for word in text.words() {
     (name, some(letters)) = word.cut(':') else panic("a pile has a colon")
@@ -31,7 +32,7 @@ pub fn planet_of(text: Str, ice: Size = 0) -> Planet {
     }
   }
 
-  Planet.of(piles, ice) else panic("the boulders weigh too much")
+  Planet.of(piles, ice, rules) else panic("the boulders weigh too much")
 }
 
 pub fn sketch(patches: [Patch]) -> Text {
@@ -43,8 +44,8 @@ fn sketch_patch(patch: Patch) -> Text {
   "{short_name(patch.cell)}:{letters.join("")}"
 }
 
-pub fn game_of(text: Str, ice: Size, first: Side = :gold) -> Game {
-  Game.of(planet_of(text, ice: ice), first) else panic("no game can start there")
+pub fn game_of(text: Str, ice: Size, first: Side = :gold, rules: RuleSet = :classic) -> Game {
+  Game.of(planet_of(text, ice: ice, rules: rules), first) else panic("no game can start there")
 }
 
 pub fn turn_of(game: Game, push: Str) -> Turn {

@@ -6,16 +6,20 @@ fn run(edit scene: Scene, planet: Planet) {
 
 // The same boulders with so little ice that some fly off.
 fn thawed(planet: Planet) -> Planet {
-  Planet.of(planet.patches.map(patch => patch.pile), 80)?.shed()
+  Planet.of(planet.patches.map(patch => patch.pile), 80, planet.rules)?.shed()
     else panic("the piles are the same")
 }
 
 test "boulders come to rest on their cells, or in the ring, and come back for a new game" (
   seed: Int,
 ) {
-  first = opening.deal(seed, :gold).planet
+  first = opening.deal(seed, :gold, :classic).planet
   var scene = Scene {}
-  for (planet, flung) in [(first, 0), (thawed(first), 2), (opening.deal(7, :gold).planet, 0)] {
+  for (planet, flung) in [
+    (first, 0),
+    (thawed(first), 2),
+    (opening.deal(7, :gold, :classic).planet, 0),
+  ] {
     run(edit scene, planet)
     expect scene.rocks.count(rock => rock.place is :flying(_, _)) == flung
     for rock in scene.rocks {
@@ -30,13 +34,13 @@ test "boulders come to rest on their cells, or in the ring, and come back for a 
 
 test "a faster band turns faster and stretches further" {
   var slow = Scene {}, fast = Scene {}
-  run(edit slow, opening.deal(1, :gold).planet)
-  run(edit fast, thawed(opening.deal(1, :gold).planet))
+  run(edit slow, opening.deal(1, :gold, :classic).planet)
+  run(edit fast, thawed(opening.deal(1, :gold, :classic).planet))
   expect fast.spun > slow.spun > 0.0 and fast.stretch > slow.stretch
 }
 
 test "a calm scene doesn't spin, drift or tremble, but still stretches and sheds" {
-  first = opening.deal(1, :gold).planet
+  first = opening.deal(1, :gold, :classic).planet
   var scene = Scene { is_calm: true }
   run(edit scene, first)
   before = scene.sprites(scene.globe(800.0, 500.0), first).map(sprite => sprite.tumble)
@@ -59,7 +63,7 @@ test "whatever happens in a game, a calm scene has come to rest by the next fram
   seed: Int,
   gazes: List<Gaze>,
 ) {
-  var rng = random.new(seed), game = opening.deal(seed, :gold)
+  var rng = random.new(seed), game = opening.deal(seed, :gold, :classic)
   var scene = Scene { is_calm: true }
   while rng.choice(game.pushes()) is some(push) and game.turn(push) is some(turn) {
     for planet in [turn.pushed] + turn.waves.map(wave => wave.after) {
