@@ -3,14 +3,22 @@ import ./ending
 import ./grid
 import ./gridlock
 import ./pile { Boulder, Side }
-import ./planet { Planet, Push, Shove, Wave, enough_ice_holds_everything }
+import ./planet { Planet, Push, Shove, Wave, enough_ice_holds_everything, fast_boil_total }
 
 // A side is out as soon as it has fewer than this aboard.
 pub const fewest_aboard = 3
 
 pub type Standing = to_push(Side) | won(Side) | drawn
 
-pub type Game { pub readonly planet: Planet, pub readonly standing: Standing }
+// `turns_left` is the most that the game can still last. It starts at the ice and falls by exactly
+// one with each turn, so it dates a position even when the ice boils faster.
+pub type Game {
+  pub readonly planet: Planet,
+  pub readonly standing: Standing,
+  pub readonly turns_left: Size,
+}
+  // The ice only gets ahead of the count once a fast boil is possible.
+  claim @planet.ice <= @turns_left <= max(@planet.ice, fast_boil_total)
   // Between turns nothing is over the limit, and nobody plays on against a side that's out.
   claim @planet.is_at_rest()
   claim (@standing is :to_push(_)) == (@planet.aboard(:gold) >= 3 and @planet.aboard(:teal) >= 3)
@@ -38,11 +46,13 @@ fn are_both_in(planet: Planet) -> Bool { is_in(planet, :gold) and is_in(planet, 
 pub fn Game.of(planet: Planet, first: Side) -> Game? {
   claim (result is not none) == (planet.is_at_rest() and are_both_in(planet))
   claim if result is some(game) {
-    game.planet == planet and (game.mover() == first) == planet.has_a_push(first)
+    game.planet == planet
+      and game.turns_left == planet.ice
+      and (game.mover() == first) == planet.has_a_push(first)
   }
 
   if not planet.slipping().is_empty() or not are_both_in(planet) { return none }
-  Game { planet, standing: :to_push(next_side(planet, first.other())) }
+  Game { planet, standing: :to_push(next_side(planet, first.other())), turns_left: planet.ice }
 }
 
 pub fn Game.mover(self) -> Side? {
@@ -79,8 +89,15 @@ pub fn Game.turn(self, push: Push) -> Turn? {
 
   claim if result is some(turn) { turn.after.planet.rules == @planet.rules }
 
-  // Each turn uses up one of the ice, so a game has no more turns than it had ice.
-  claim if result is some(turn) { turn.after.planet.ice == @planet.ice - 1 }
+  // Each turn uses up some of the ice, so a game has no more turns than it had ice.
+  spec is_fast = @planet.rules == :rough and @planet.total() < 100
+  claim if result is some(turn) {
+    turn.after.planet.ice == @planet.ice - if is_fast { min(@planet.ice, 2) } else { 1 }
+  }
+
+  claim if result is some(turn) {
+    turn.after.planet.ice < @planet.ice and turn.after.turns_left == @turns_left - 1
+  }
 
   // The sides alternate, and one is skipped exactly when it has no push.
   claim if result is some(turn) and turn.after.mover() is some(next) {
@@ -118,7 +135,7 @@ pub fn Game.turn(self, push: Push) -> Turn? {
     verdict(waves)
   }
 
-  after = Game { planet, standing }
+  after = Game { planet, standing, turns_left: @turns_left - 1 }
   Turn { side, push, shove: @planet.shove(push), pushed, waves, after }
 }
 

@@ -65,6 +65,7 @@ test "a stack's top is shoved over the pole, by a push that Classic refuses" {
   piles = "N:g1t2 A1:g3 A5:g2 C5:t1 S:t2"
   after = turn_of(rough(piles, 70), "A1-N").after.planet
   expect sketch(after.patches) == "N:g1g3 D1:t2 A5:g2 C5:t1 S:t2"
+  expect (after.ice, after.total()) == (68, 73)
   expect game_of(piles, 70).turn(push_of("A1-N")) is none
 }
 
@@ -72,13 +73,24 @@ test "with a stack beyond, a push is refused or stacks, as in Classic" {
   expect rough("N:g1t2 A1:g3 D1:t1t1 A5:g2 S:t2", 70).turn(push_of("A1-N")) is none
   stack = turn_of(rough("N:t2 A1:g3 D1:t1t1 A5:g2 S:g1", 70), "A1-N")
   expect pile_after(stack, "N") == "N:t2g3" and stack.shove is none
+  expect stack.after.planet.total() == 72
 }
 
 test "a boulder that's shoved from a pole's side can fly off, and lose the game" {
   turn = turn_of(rough("N:g3 A1:t2 A5:g2 C5:t1 D5:g1 S:t2", 70), "N-A1")
   expect turn.shove?.landing == cell_named("A2")
   expect turn.waves.map(wave => sketch(wave.flung)) == ["A2:t2"]
-  expect turn.after.standing == :won(:gold)
+  expect turn.after.standing == :won(:gold) and turn.after.planet.total() == 75
+}
+
+test "ice boils at 2 once a push starts below 100, and only under Rough" {
+  piles = "N:g3 A1:t2 A5:g2 C5:t1 D5:g1 S:t2"
+  expect rough(piles, 94).planet.total() == 100
+  first = turn_of(rough(piles, 94), "A5-F5").after
+  expect (first.planet.ice, first.planet.total()) == (93, 99)
+  second = turn_of(first, "C5-S").after
+  expect (second.planet.ice, second.planet.total()) == (91, 96)
+  expect turn_of(turn_of(game_of(piles, 94), "A5-F5").after, "C5-S").after.planet.ice == 92
 }
 
 test "a shoved boulder shoves nothing, though it's the heavier" {
@@ -137,6 +149,7 @@ fn Model.pushes(self, side: Side) -> List<Push> {
 }
 
 fn Model.play(edit self, side: Side, push: Push) {
+  boiled = if @is_rough and @total() < 100 { min(@ice, 2) } else { 1 }
   (top, shoved) = (@height(push.from) - 1, @shoved(push))
   landing = shoved?.level else @height(push.to)
   (beyond, height_beyond) = (model_beyond(push), @height(model_beyond(push)))
@@ -145,14 +158,18 @@ fn Model.play(edit self, side: Side, push: Push) {
     if rock.cell == push.from and rock.level == top { (rock.cell, rock.level) = (push.to, landing) }
   }
 
-  @ice -= 1
+  @ice -= boiled
   @settle()
   waiting = if side == :gold { Side.teal } else { Side.gold }
   if @standing is :to_push(_) and not @pushes(waiting).is_empty() { @standing = :to_push(waiting) }
 }
 
+fn Model.total(self) -> Int {
+  @ice + @rocks.sum(rock => rock.weight * model_distance(rock.cell))
+}
+
 fn Model.settle(edit self) {
-  total = @ice + @rocks.sum(rock => rock.weight * model_distance(rock.cell))
+  total = @total()
   kept = @rocks.filter(rock => {
     grip = @height(rock.cell) - 1
     total >= 25 and model_distance(rock.cell) - grip < total / 25

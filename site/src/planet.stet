@@ -10,6 +10,9 @@ pub const stack_grip = 1
 // What both sides' boulders weigh together when a game starts.
 pub const full_load = 24
 
+// Under Rough rules, ice boils faster while the total is below this.
+pub const fast_boil_total = 100
+
 // A cell, and what's on it.
 pub data Patch { key cell: Cell, pile: Pile = :empty }
 
@@ -59,7 +62,7 @@ pub fn footing(cell: Cell, band: Band) -> Footing {
   if excess <= 0 { :firm } else if excess <= stack_grip { :stacks_only } else { :lost }
 }
 
-// The ice is a weight at distance 1. Each push boils one off, so that nobody can stall forever.
+// The ice is a weight at distance 1. Each push boils some off, so that nobody can stall forever.
 pub type Planet {
   pub readonly patches: List<Patch>,
   pub readonly ice: Size,
@@ -90,6 +93,11 @@ pub fn Planet.pile(self, cell: Cell) -> Pile { @patches[cell].pile }
 pub fn Planet.total(self) -> Int { @ice + @patches.sum(patch => patch.share()) }
 
 pub fn Planet.band(self) -> Band { spin.band_of(@total()) }
+
+// How much ice the next push boils off, if there's that much left.
+pub fn Planet.boil(self) -> Int {
+  if @rules == :rough and @total() < fast_boil_total { 2 } else { 1 }
+}
 
 pub proof fn the_spin_comes_from_the_exact_total(planet: Planet) {
   spec boulders = planet.patches.sum(patch => patch.pile.weight() * grid.distance(patch.cell))
@@ -189,7 +197,7 @@ pub fn Planet.pushed(self, side: Side, push: Push) -> Planet {
   }
 
   claim result.aboard(:gold) == @aboard(:gold) and result.aboard(:teal) == @aboard(:teal)
-  claim result.ice == max(@ice - 1, 0)
+  claim result.ice == max(@ice - (if @rules == :rough and @total() < 100 { 2 } else { 1 }), 0)
   claim result.rules == @rules
 
   // Apart from the ice, the total changes by just the boulders that move.
@@ -200,7 +208,7 @@ pub fn Planet.pushed(self, side: Side, push: Push) -> Planet {
   var patches = @patches
   if @shove(push) is some(shove) { move_top(edit patches, push.to, shove.landing) }
   move_top(edit patches, push.from, push.to)
-  Planet { patches, ice: max(@ice - 1, 0), rules: @rules }
+  Planet { patches, ice: max(@ice - @boil(), 0), rules: @rules }
 }
 
 // What moving a pile's top boulder adds to the total: its weight, for each step out from the axis.

@@ -38,3 +38,10 @@ test "nothing holds in the last band" {
   expect planet_of("N:g1g1", ice: 25).waves().is_empty()
   expect planet_of("N:g1g1", ice: 24).shed().aboard(:gold) == 0
 }
+
+test "a fast boil takes all the ice that's left, if that's less than 2" {
+  left = [3, 2, 1].map(
+    ice => planet_of("A1:g1", ice: ice, rules: :rough).pushed(:gold, push_of("A1-N")).ice
+  )
+  expect left == [1, 0, 0]
+}

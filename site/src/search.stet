@@ -150,7 +150,7 @@ pub proof fn no_win_is_put_off_and_no_loss_is_hurried(
   a_win_is_a_score(game, turn.side.other(), depth, pushes)
   a_win_is_a_score(turn.after, turn.side, depth - 1, pushes - 1)
   a_win_is_a_score(turn.after, turn.side.other(), depth - 1, pushes - 1)
-  score = win_score + game.planet.ice - pushes
+  score = win_score + game.turns_left - pushes
   one_sides_gain_is_the_others_loss(game, turn.side.other(), depth, score)
 }
 
@@ -229,12 +229,12 @@ fn promising_first(game: Game, pushes: [Push]) -> List<Turn> {
   turns
 }
 
-// More ice means an earlier end, so the search hurries to a win and puts off a loss.
+// More turns left means an earlier end, so the search hurries to a win and puts off a loss.
 fn appraise(game: Game, side: Side) -> Int {
   claim -beyond_any_score < result < beyond_any_score
 
   match game.standing {
-    :won(winner) => sign(winner, side) * (win_score + game.planet.ice)
+    :won(winner) => sign(winner, side) * (win_score + game.turns_left)
     :drawn => 0
     :to_push(_) => game.planet.patches.sum(patch => appraise_patch(patch, side))
   }

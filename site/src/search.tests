@@ -1,5 +1,6 @@
 import ./opening
-import ./sketches { game_of, push_of, turn_of }
+import ./rule_set { RuleSet }
+import ./sketches { game_of, push_of, sketch, turn_of }
 
 fn chosen_turn(game: Game, depth: Int, seed: Int) -> Turn {
   push = best_push(game, depth, seed) else panic("the search found no push")
@@ -42,7 +43,7 @@ fn is_as_good_as_minimax(game: Game, depth: Int) -> Bool {
 
 test "pruning never loses the best push" {
   set_time_limit(120s)
-  var game = opening.deal(each(0..3), :gold, :classic)
+  var game = opening.deal(each(0..3), :gold, each(RuleSet.classic, RuleSet.rough))
   while game.mover() is not none {
     expect is_as_good_as_minimax(game, if game.planet.ice % 8 == 0 { 3 } else { 2 })
     game = chosen_turn(game, 1, 0).after
@@ -53,8 +54,8 @@ test "the search allows for a side that misses its turn" {
   expect is_as_good_as_minimax(game_of("A1:t1g1 B2:t1g1 C1:t1 D1:g1", each(90, 95, 200)), 3)
 }
 
-fn match_between(gold_depth: Int, teal_depth: Int, seed: Int) -> Game {
-  var game = opening.deal(seed, if seed % 2 == 0 { :gold } else { :teal }, :classic)
+fn match_between(gold_depth: Int, teal_depth: Int, seed: Int, rules: RuleSet) -> Game {
+  var game = opening.deal(seed, if seed % 2 == 0 { :gold } else { :teal }, rules)
   while game.mover() is some(side) {
     depth = if side == :gold { gold_depth } else { teal_depth }
     game = chosen_turn(game, depth, seed + game.planet.ice).after
@@ -63,9 +64,27 @@ fn match_between(gold_depth: Int, teal_depth: Int, seed: Int) -> Game {
   game
 }
 
+// These were played by the search as it was before there were two sets of rules.
+test "under Classic, two searches play the game that they always did" {
+  set_time_limit(120s)
+  pushes = "B3-B2 E3-E4 D3-D2 A3-A4 C3-C2 F3-F4 B4-B5 E2-E1 C2-C1 F4-F5 C2-C1 F4-F5 B5-S E1-N S-C5 "
+    + "F5-S C5-S E4-E5 B2-B1 E5-F5 D2-D1 N-B1 D1-N A4-A5 S-B5 A5-S N-E1 F5-A5 E1-D1 B1-N C1-D1 N-C1 "
+    + "D1-N C1-N C1-D1 S-F5 D1-C1 F5-S C1-D1 S-F5 D1-C1 F5-S C1-D1 A5-F5 D1-C1"
+  var game = opening.deal(2, :gold, :classic)
+  for number, push in pushes.words().list() {
+    turn = chosen_turn(game, 3, 2 + number)
+    expect turn.push == push_of(push)
+    game = turn.after
+  }
+
+  expect sketch(game.planet.patches) == "N:g2t2 F5:t1t1 S:t2t1" and game.planet.ice == 45
+}
+
 test "looking further ahead wins most games" {
   set_time_limit(120s)
-  expect [0, 1, 2, 3, 4, 5].count(seed => match_between(3, 1, seed).standing == :won(:gold)) >= 4
+  rules = each(RuleSet.classic, RuleSet.rough)
+  expect [0, 1, 2, 3, 4, 5].count(seed => match_between(3, 1, seed, rules).standing == :won(:gold))
+    >= 4
 }
 
 // The fewest pushes in which a side can force a win, up to a limit. It uses no scores.
@@ -93,6 +112,24 @@ test "it wins at once, though a slower win is sure too" (seed: Int) {
 test "when every push loses, it holds out for as long as it can" (seed: Int) {
   game = game_of("C2:g2 D2:g2t2 A4:t2t1 D4:t3 E5:g2", 70)
   expect chosen_outcome(game, :teal, [0, 1, 3], seed) == 3
+}
+
+// In these two, the ending that takes fewer pushes boils off at least as much ice.
+test "under Rough, the quickest win is the one with the fewest pushes" {
+  game = game_of("B2:g2g1 D2:g2t3 A4:t2g3 C5:t2 S:g1", 66, rules: :rough)
+  expect chosen_outcome(game, :gold, [2, 3], each(0..4)) == 2
+}
+
+test "under Rough, the slowest loss is the one with the most pushes" {
+  game = game_of("A1:t2 B1:g2 E4:t2g1 F4:t3t1 C5:g2 S:t2", 68, rules: :rough)
+  expect chosen_outcome(game, :teal, [0, 1, 2], each(0..4)) == 2
+}
+
+test "every rival, and a hint, wins at once by a shove" (seed: Int) {
+  game = game_of("N:g3 A1:t2 A5:g2 C5:t1 D5:g1 S:t2", 70, rules: :rough)
+  for depth in [1, 3, 4, 5] {
+    expect chosen_turn(game, depth, seed).after.standing == :won(:gold)
+  }
 }
 
 fn worth_with(piles: Str) -> Int {

@@ -48,12 +48,12 @@ proof fn a_lower_score_is_no_harder(game: Game, side: Side, depth: Int, lower: I
   }
 }
 
-// The ice dates a win, and no game that's still on scores anywhere near one.
+// The turns that are left date a win, and no game that's still on scores anywhere near one.
 proof fn a_win_is_a_score(game: Game, side: Side, depth: Int, pushes: Int) {
   require 0 <= depth <= opening.first_ice and depth - opening.first_ice <= pushes <= depth
   claim can_win_in(game, side, pushes)
-    == can_secure(game, side, depth, win_score + game.planet.ice - pushes)
-  claim if can_win_in(game, side, pushes) { game.planet.ice - pushes < 175 }
+    == can_secure(game, side, depth, win_score + game.turns_left - pushes)
+  claim if can_win_in(game, side, pushes) { game.turns_left - pushes < 175 }
   decreases depth
 
   if depth == 0 or game.mover() is none {
@@ -61,12 +61,12 @@ proof fn a_win_is_a_score(game: Game, side: Side, depth: Int, pushes: Int) {
     return
   }
 
-  score = win_score + game.planet.ice - pushes
+  score = win_score + game.turns_left - pushes
   prove every push: Push {
     if game.turn(push) is some(turn) {
       wins = can_win_in(turn.after, side, pushes - 1)
       wins == can_secure(turn.after, side, depth - 1, score)
-        and (not wins or game.planet.ice - pushes < 175)
+        and (not wins or game.turns_left - pushes < 175)
     }
   } by {
     if game.turn(push) is some(next) { a_win_is_a_score(next.after, side, depth - 1, pushes - 1) }
