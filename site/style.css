@@ -31,6 +31,7 @@ main dialog { background: #1a1640; border-color: var(--line) }
 main :is(.tools, footer) button:not(.primary, .ghost, .plain) { background: #352e6b }
 main :is(.tools, footer) button:not(.primary, .plain, :disabled):hover { background: #453c88 }
 h1 { font-size: 1.55rem; font-weight: 600; color: #f3ecd9 }
+.rule-set { margin-inline-end: auto }
 .tools { display: flex; gap: 0.25rem }
 aside { grid-area: aside; display: flex; flex-direction: column; gap: 0.6rem }
 

@@ -1,7 +1,7 @@
 import random
 import test_tabs { becomes_true, css, open_tab, wait }
 import ./visits {
-  crossroads, forecast_on, headline, make_pushes, open_game, open_saved, past, scores, square,
+  crossroads, forecast_on, headline, make_pushes, open_game, open_saved, past, rules_on, scores, square,
   start_push,
 }
 
@@ -90,6 +90,27 @@ test "a second tab follows the same game" {
   other.click(square("C2"))
   make_pushes(tab, "A2-A1")
   expect headline(other) == "Teal to push" and other.count(css(".target")) == 0
+}
+
+test "a Rough game outlasts a reload, shows in a second tab, and its shove can be undone" {
+  set_time_limit(120s)
+  tab = open_game(rules: :rough)
+  dealt = tab.texts(css(".square"))
+  start_push(tab, "A2-B2")
+  tab.reload()
+  other = open_tab("/")
+  other.set_frame_rate(4)
+  for it in [tab, other] {
+    expect rules_on(it) == "Rough rules" and it.name_of(square("B2")) == "B2, distance 4, gold 3"
+    expect it.name_of(square("C2")) == "C2, distance 3, teal 2 on gold 2"
+    expect it.texts(css(".total")) == ["Total 184 = boulders 95 + ice 89"]
+  }
+
+  other.click("Undo")
+  for it in [tab, other] {
+    expect rules_on(it) == "Rough rules" and it.texts(css(".square")) == dealt
+    expect it.texts(css(".total")) == ["Total 184 = boulders 94 + ice 90"]
+  }
 }
 
 test "a saved game is kept up to its first impossible push" {

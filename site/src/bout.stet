@@ -5,8 +5,15 @@ import ./opening
 import ./pile { Side }
 import ./planet { Push }
 import ./rival { Rival }
+import ./rule_set { RuleSet }
 
-pub data Setup { seed: Int = 0, rival: Rival = :comet, first: Side = :gold }
+// A save that names no rules is from before there was a choice, so their default has to be Classic.
+pub data Setup {
+  seed: Int = 0,
+  rival: Rival = :comet,
+  first: Side = :gold,
+  rules: RuleSet = :classic,
+}
 
 // Only the pushes are saved, so a game that's loaded has been through the rules again.
 pub data Record { setup: Setup = Setup {}, pushes: List<Push> = [] }
@@ -16,16 +23,21 @@ pub type Bout { pub readonly setup: Setup, pub readonly turns: List<Turn>, pub r
   // The turns lead by the rules from the deal to the present game.
   claim @game == position(@setup, @turns, @turns.size)
   claim every number, turn in @turns { position(@setup, @turns, number).turn(turn.push) == turn }
+  claim @game.planet.rules == @setup.rules
 
 // The game as it stood after this many of the turns.
 spec fn position(setup: Setup, turns: [Turn], count: Int) -> Game {
   require 0 <= count <= turns.size
 
-  if count == 0 { opening.deal(setup.seed, setup.first, :classic) } else { turns[count - 1].after }
+  if count == 0 {
+    opening.deal(setup.seed, setup.first, setup.rules)
+  } else {
+    turns[count - 1].after
+  }
 }
 
 pub fn Bout.new(setup: Setup) -> Bout {
-  Bout { setup, turns: [], game: opening.deal(setup.seed, setup.first, :classic) }
+  Bout { setup, turns: [], game: opening.deal(setup.seed, setup.first, setup.rules) }
 }
 
 // Stops at the first push that isn't allowed.

@@ -4,33 +4,47 @@ import widgets/dialog
 import ./pile { Side }
 import ./play
 import ./rival { Rival }
+import ./rule_set { RuleSet }
 import ./words
 
 pub view NewGameDialog(on.close) {
   var chosen = play.bout.setup.rival
+  var rules = play.bout.setup.rules
   var teal_starts = play.bout.setup.first == :teal
 
   fn start() {
-    play.start(@chosen, if @teal_starts { Side.teal } else { Side.gold })
+    play.start(@chosen, if @teal_starts { Side.teal } else { Side.gold }, @rules)
     on.close()
   }
 
-  <dialog.Dialog aria-label="Choose a rival" on.close={on.close()}>
-    <h2>"Choose a rival"</h2>
+  <dialog.Dialog aria-label="Choose a rival and rules" on.close={on.close()}>
+    <h2>"Choose a rival and rules"</h2>
     <form on.submit={start()}>
-      for choice in Rival.all {
-        <label>
-          <input
-            type="radio"
+      <fieldset>
+        <legend>"Rival"</legend>
+        for choice in Rival.all {
+          <Choice
             name="rival"
-            aria-label={choice.title}
+            title={choice.title}
+            blurb={choice.blurb}
             checked={choice == @chosen}
             autofocus={choice == @chosen}
             on.change={@chosen = choice}
           />
-          <span><strong>{choice.title}</strong> " " <span class="muted">{choice.blurb}</span></span>
-        </label>
-      }
+        }
+      </fieldset>
+      <fieldset>
+        <legend>"Rules"</legend>
+        for choice in RuleSet.all {
+          <Choice
+            name="rules"
+            title={choice.title}
+            blurb={choice.blurb}
+            checked={choice == @rules}
+            on.change={@rules = choice}
+          />
+        }
+      </fieldset>
       <label>
         <input type="checkbox" role="switch" checked={edit @teal_starts}/> "Teal pushes first"
       </label>
@@ -42,10 +56,18 @@ pub view NewGameDialog(on.close) {
   </dialog.Dialog>
 }
 
+view Choice(title: Str, blurb: Str, ...input) {
+  <label>
+    <input type="radio" aria-label={title} .../>
+    <span><strong>{title}</strong> " " <span class="muted">{blurb}</span></span>
+  </label>
+}
+
 // Shows once a game's last wave has played out.
 pub view Ending() {
   if play.is_playing_out { return }
 
+  setup = play.bout.setup
   reason = words.ending(play.bout.game.standing) else return
 
   <div class="ending">
@@ -53,7 +75,7 @@ pub view Ending() {
       <span class="crown {side.name}"><Icon name={icons.crown}/></span>
     }
     <p>{reason}</p>
-    <button class="primary" on.click={play.start(play.bout.setup.rival, play.bout.setup.first)}>
+    <button class="primary" on.click={play.start(setup.rival, setup.first, setup.rules)}>
       "Play again"
     </button>
   </div>

@@ -1,5 +1,7 @@
 import test_tabs { becomes_true, css, role, wait }
-import ./visits { advice_on, headline, open_game, past, scores, square, start_push }
+import ./visits {
+  advice_on, headline, open_game, open_saved, past, rules_on, scores, square, start_push,
+}
 
 with test_tabs
 
@@ -23,7 +25,8 @@ test "the keyboard starts on the rival that's chosen" {
 
 test "Cancel leaves the game as it was" {
   tab = open_game(pushes: "E3-E2")
-  for control in ["New game", "Pebble", "Cancel"] { tab.click(control) }
+  for control in ["New game", "Pebble", "Rough", "Cancel"] { tab.click(control) }
+  expect rules_on(tab) == "Classic rules"
   expect headline(tab) == "Teal to push" and past(tab) == ["Gold E3 → E2"]
 }
 
@@ -69,4 +72,31 @@ test "a person who beats the page is told so, and plays the same rival again" {
   expect headline(tab) == "You are King of the Egg!"
   tab.click("Play again")
   expect headline(tab) == "Your push" and scores(tab) == "You 7 aboard, Haumea 7 aboard"
+}
+
+test "a first visit gets Rough, and a game that was saved earlier is Classic" {
+  expect rules_on(open_saved(none)) == "Rough rules"
+  tab = open_saved(`{"setup":{"seed":1,"rival":"friend"},"pushes":[{"from":7,"to":8}]}`)
+  expect rules_on(tab) == "Classic rules" and tab.has_text(css(".total"), "Total 186 ")
+}
+
+test "the dialog starts on the present rules, and can start a game with the others" {
+  set_time_limit(120s)
+  (present, other) = each((RuleSet.classic, RuleSet.rough), (RuleSet.rough, RuleSet.classic))
+  tab = open_game(rules: present)
+  tab.click("New game")
+  expect tab.is_checked(role(:radio, present.title))
+    and not tab.is_checked(role(:radio, other.title))
+  expect RuleSet.all.all(rules => tab.is_visible(rules.blurb))
+  for control in [other.title, "Start"] { tab.click(control) }
+  expect rules_on(tab) == "{other.title} rules"
+  tab.reload()
+  expect rules_on(tab) == "{other.title} rules"
+}
+
+test "Play again keeps the rules" {
+  rules = each(RuleSet.classic, RuleSet.rough)
+  tab = open_game(pushes: "E4-E5 B2-B1 E5-S B1-C1 E2-E3 D4-D3", rules: rules)
+  tab.click("Play again")
+  expect rules_on(tab) == "{rules.title} rules" and past(tab) == ["No pushes yet."]
 }

@@ -8,6 +8,7 @@ import ./grid { Cell }
 import ./pile { Boulder, Side }
 import ./planet { Planet, Push, Wave }
 import ./rival { Rival }
+import ./rule_set { RuleSet }
 import ./search
 import ./sound
 
@@ -50,7 +51,7 @@ pub live preview = @options.first_where(turn => turn.push.to == @pointed)
 
 fn saved_bout() -> Bout {
   found = @saved.found else @saved_earlier.found
-  Bout.replay(found else Record { setup: Setup { seed: new_seed() } })
+  Bout.replay(found else Record { setup: Setup { seed: new_seed(), rules: :rough } })
 }
 
 fn save() { @saved.set(@bout.record()) }
@@ -121,8 +122,8 @@ pub fn undo() {
   save()
 }
 
-pub fn start(rival: Rival, first: Side) {
-  show(Bout(Setup { seed: new_seed(), rival, first }))
+pub fn start(rival: Rival, first: Side, rules: RuleSet) {
+  show(Bout(Setup { seed: new_seed(), rival, first, rules }))
   save()
 }
 

@@ -8,18 +8,19 @@ import json
 import test_tabs { BrowserTab, css, open_blank_tab, wait }
 import ./bout { Record, Setup }
 import ./rival { Rival }
+import ./rule_set { RuleSet }
 import ./sketches { cell_named, push_of }
 
 // After these pushes, Teal's best one is different at each depth from 1 to 6.
 pub const crossroads = "E2-E1 A3-B3 C2-C3 B2-A2 E1-N D4-D3 F3-F4 A2-F2 A2-A1 F2-A2 N-D1"
 
 // A saved game that has these pushes, such as "A2-A1 D4-D5".
-pub fn record_of(pushes: Str, rival: Rival) -> Record {
-  Record { setup: Setup { seed: 1, rival }, pushes: pushes.words().list().map(push_of) }
+pub fn record_of(pushes: Str, rival: Rival, rules: RuleSet = :classic) -> Record {
+  Record { setup: Setup { seed: 1, rival, rules }, pushes: pushes.words().list().map(push_of) }
 }
 
-pub fn open_game(pushes: Str = "", rival: Rival = :friend) -> BrowserTab {
-  open_saved(json.encode(record_of(pushes, rival)))
+pub fn open_game(pushes: Str = "", rival: Rival = :friend, rules: RuleSet = :classic) -> BrowserTab {
+  open_saved(json.encode(record_of(pushes, rival, rules: rules)))
 }
 
 // This saves where earlier versions did, since a blank tab can't write to `:unsent`.
@@ -46,6 +47,8 @@ pub fn make_pushes(tab: BrowserTab, pushes: Str) {
 }
 
 pub fn headline(tab: BrowserTab) -> Text { tab.texts(css(".scores h2")).join("") }
+
+pub fn rules_on(tab: BrowserTab) -> Text { tab.texts(css(".rule-set")).join("") }
 
 pub fn scores(tab: BrowserTab) -> Text { tab.texts(css(".score")).join(", ") }
 
