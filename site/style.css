@@ -54,6 +54,7 @@ aside { grid-area: aside; display: flex; flex-direction: column; gap: 0.6rem }
 .teal { --side: #50e2d9; --shape: polygon(50% 0, 100% 38%, 82% 97%, 18% 97%, 0 38%) }
 .stacks_only { --ground: #6b3f66 }
 .lost { --ground: repeating-linear-gradient(135deg, #5c1730 0 6px, #471228 6px 12px) }
+.landing::after { content: ""; position: absolute; inset: 0; border: 2px dashed white; border-radius: inherit }
 
 .stone {
   display: inline-grid;

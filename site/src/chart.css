@@ -53,6 +53,22 @@
 .outcome span { background: #0a0920d0; color: white }
 .outcome b { background: var(--side); color: #1a1433; box-shadow: 0 0 0 1px #0a0920 }
 
+.shove {
+  position: absolute;
+  z-index: 2;
+  top: -5px;
+  left: 50%;
+  translate: -50%;
+  padding: 0 3px;
+  border-radius: 4px;
+  background: white;
+  color: #1a1433;
+  font: 700 0.62rem/1.2 var(--font-sans);
+}
+
+.arriving { position: absolute; right: 3px; bottom: 3px; display: flex; font-size: max(0.55em, 7px); filter: drop-shadow(0 0 1px #0a0920) }
+.forecast { box-shadow: inset 0 0 18px #ffffff90 }
+
 @media (max-width: 560px) {
   .chart { --row: 46px; gap: 2px }
 }

@@ -60,6 +60,8 @@ pub view Chart() {
 
 view Square(cell: Cell) {
   live option = play.option_at(cell)
+  live arriving = play.options.first_where(turn => turn.shove?.landing == cell)?.shove
+  live last = play.bout.turns.last()
 
   <button
     id="cell-{cell}"
@@ -67,12 +69,14 @@ view Square(cell: Cell) {
     class.pole={grid.is_pole(cell)}
     class.movable={play.can_select(cell)}
     class.target={@option is not none}
+    class.landing={@arriving is not none}
+    class.forecast={play.preview?.shove?.landing == cell}
     class.hinted={play.hinted?.to == cell}
-    class.left={play.bout.turns.last()?.push.from == cell}
-    class.reached={play.bout.turns.last()?.push.to == cell}
+    class.left={@last?.push.from == cell}
+    class.reached={@last?.push.to == cell or @last?.shove?.landing == cell}
     style.--distance={grid.distance(cell)}
     tabindex={if @focused == cell { 0 } else { -1 }}
-    aria-label={words.cell(play.planet, cell)}
+    aria-label={words.cell(play.planet, cell) + words.shoves_at(play.options, cell)}
     aria-pressed={play.selected == cell}
     on.click={play.choose(cell)}
     on.focus={note_focus(cell)}
@@ -90,6 +94,8 @@ view Square(cell: Cell) {
       <span class="risk">"!"</span>
     }
     if @option is some(turn) { <Outcome turn={turn}/> }
+    if @option?.shove is not none { <span class="shove">"shove"</span> }
+    if @arriving is some(shove) { <span class="arriving"><Stone boulder={shove.boulder}/></span> }
   </button>
 }
 

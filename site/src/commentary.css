@@ -15,7 +15,7 @@
 li { margin: 0 }
 .key { display: flex; flex-wrap: wrap; gap: 0.2rem 1rem; font-size: 0.76rem; color: var(--dim) }
 .key li { display: flex; align-items: center; gap: 0.35rem }
-.swatch { width: 14px; height: 14px; border-radius: 3px; background: var(--ground) }
+.swatch { position: relative; width: 14px; height: 14px; border-radius: 3px; background: var(--ground) }
 
 .past { flex: 1 0 4rem; contain: size; overflow-y: auto; border-top: 1px solid var(--line); padding-top: 0.4rem; font-size: 0.85rem; line-height: 1.65 }
 strong { color: var(--side) }

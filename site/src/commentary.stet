@@ -5,7 +5,7 @@ import ./words
 live advice = if play.preview is some(turn) {
   words.forecast(turn)
 } else if play.selected is not none {
-  "Push it to a lit cell. On the map, each shows the total you’d end on and the boulders lost."
+  words.choices(play.options)
 } else if play.bout.game.mover() is none and not play.is_playing_out {
   "The game is over. Play again, or undo to try another ending."
 } else if play.bout.turns.last() is some(last) and last.after.mover() == last.side {
@@ -31,6 +31,9 @@ pub view Key() {
     <li><span class="risk">"!"</span> "flies in the next band"</li>
     <li><span class="swatch stacks_only"></span> "only stacks hold"</li>
     <li><span class="swatch lost"></span> "nothing holds"</li>
+    if play.bout.setup.rules == :rough {
+      <li><span class="swatch landing"></span> "where a shoved boulder lands"</li>
+    }
   </ul>
 }
 
@@ -41,6 +44,7 @@ pub view PastPushes() {
       <li class="{turn.side.name}">
         <strong>{words.player(turn.side, play.bout.setup.rival)}</strong>
         " {words.route(turn.push)} "
+        if turn.shove is some(shove) { "shoved {words.shove(shove)} " }
         if words.losses(turn) is some(losses) { <em>"flung {losses}"</em> }
       </li>
     }

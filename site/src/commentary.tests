@@ -1,5 +1,6 @@
 import test_tabs { css, wait }
 import ./visits { advice_on, open_game, past, square }
+import ./rule_set { RuleSet }
 
 with test_tabs
 
@@ -25,4 +26,46 @@ test "a missed turn is explained" {
     pushes: "D3-C3 F4-F3 E4-F4 B4-B5 F4-F5 A3-A2 C3-B3 B5-C5 F5-S B2-C2 S-D5 F3-A3 D5-S C5-S"
   )
   expect advice_on(tab) == "Gold has no boulder that can move, so Teal pushes again."
+}
+
+test "a shove is marked and told of before it's made, and listed afterward" {
+  tab = open_game(rules: :rough)
+  tab.click(square("A2"))
+  expect advice_on(tab) == "Push it to a lit cell. B2 shoves teal 2 to C2. A3 shoves teal 1 to A4."
+  expect tab.count(css(".shove")) == 2 and ["B2", "A3"].all(it => tab.has_text(square(it), "shove"))
+  expect tab.texts(css(".square.landing .arriving .teal")) == ["2", "1"]
+  expect tab.name_of(square("B2")) == "B2, distance 4, teal 2, a push here shoves teal 2 to C2"
+  expect tab.name_of(square("C2")) == "C2, distance 3, gold 2, where teal 2 would land"
+  expect tab.name_of(square("A4")) == "A4, distance 3, empty, where teal 1 would land"
+  tab.focus(square("B2"))
+  expect advice_on(tab)
+    == "A2 → B2 shoves teal 2 to C2, and flings off nothing. The total ends on 184, which is Drifting."
+  expect tab.name_of(css(".forecast")).starts_with("C2")
+  tab.press("enter")
+  wait(2s)
+  expect past(tab) == ["Gold A2 → B2 shoved teal 2 to C2"]
+  expect tab.count(css(".reached")) == 2 and tab.count(css(".shove, .square.landing")) == 0
+}
+
+test "a push that only stacks isn't marked as a shove" {
+  (rules, from) = each((RuleSet.classic, "A2"), (RuleSet.rough, "D3"))
+  tab = open_game(rules: rules)
+  tab.click(square(from))
+  expect tab.count(css(".target")) == 4 and tab.count(css(".shove, .square.landing")) == 0
+  expect not advice_on(tab).contains("shove")
+}
+
+test "a shoved boulder that would fly off is crossed, and is listed as lost" {
+  tab = open_game(pushes: "E3-E2 D4-D5 A2-A1 D5-C5 A1-B1 C5-D5", rules: :rough)
+  tab.click(square("B1"))
+  tab.focus(square("B2"))
+
+  // From 161, the 3 and the 2 each go two steps out and one ice goes. Then the 2 leaves from 6.
+  expect advice_on(tab)
+    == "B1 → B2 shoves teal 2 to B3, and flings off 1 teal. The total ends on 158, which is Turning."
+  expect tab.count(css(".doomed")) == 1 and tab.has_text(square("B2"), "×")
+  tab.press("enter")
+  wait(3s)
+  expect past(tab)[0] == "Gold B1 → B2 shoved teal 2 to B3 flung 1 teal"
+  expect tab.has_text(css(".total"), "Total 158 ")
 }

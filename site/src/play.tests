@@ -162,3 +162,17 @@ test "nothing that searches waits long for a worker" with test_tabs, Background 
   expect becomes_true(10s, () => past(tab).size == 12 or tab.count(css(".hinted")) == 1)
   expect Clock.now() - asked < 10s
 }
+
+// Under Classic, Comet would answer A3 → F3 here, and a hint C3 → C2.
+test "a rival and a hint play by the game's rules" with test_tabs {
+  set_time_limit(120s)
+  pushes = "E3-E2 D4-D5 A2-A1 D5-E5 A1-F1"
+  if each(true, false) {
+    tab = open_game(pushes: pushes, rival: :comet, rules: :rough)
+    expect push_number(tab, 6) == "Comet E5 → E4 shoved gold 2 to E3 flung 1 gold"
+  } else {
+    tab = open_game(pushes: pushes, rules: :rough)
+    tab.click("Hint")
+    expect becomes_true(10s, () => advice_on(tab).starts_with("E5 → E4 shoves gold 2 to E3, "))
+  }
+}

@@ -59,5 +59,5 @@ pub fn advice_on(tab: BrowserTab) -> Text { tab.texts(css(".advice")).join("") }
 // The push that the advice describes, such as "A2 → A1".
 pub fn forecast_on(tab: BrowserTab) -> Text? {
   advice = advice_on(tab)
-  if advice.contains("→") { advice.cut_text(" flings off ").0 } else { none }
+  if advice.contains("→") { advice.cut_text(" flings off ").0.cut_text(" shoves ").0 } else { none }
 }

@@ -2,7 +2,7 @@
 import ./game { Standing, Turn }
 import ./grid { Cell }
 import ./pile { Boulder, Side }
-import ./planet { Planet, Push, Wave }
+import ./planet { Planet, Push, Shove, Wave }
 import ./rival { Rival }
 import ./spin { Band }
 
@@ -54,6 +54,27 @@ pub fn ending(it: Standing) -> Text? {
 
 pub fn route(push: Push) -> Text { "{grid.name(push.from)} → {grid.name(push.to)}" }
 
+// Such as "teal 2 to C2".
+pub fn shove(it: Shove) -> Text { "{boulder(it.boulder)} to {grid.name(it.landing)}" }
+
+// What a screen reader is told of a cell's part in the shoves that are on offer.
+pub fn shoves_at(options: [Turn], place: Cell) -> Text {
+  for turn in options {
+    it = turn.shove else continue
+    if turn.push.to == place { return ", a push here shoves {shove(it)}" }
+    if it.landing == place { return ", where {boulder(it.boulder)} would land" }
+  }
+
+  ""
+}
+
+// A finger can't rest on a cell to get its forecast, so this tells of every shove in advance.
+pub fn choices(options: [Turn]) -> Text {
+  shoves = options.filter_map(turn => turn.shove.map(it => "{grid.name(turn.push.to)} shoves {shove(it)}."))
+  if not shoves.is_empty() { return "Push it to a lit cell. {shoves.join(" ")}" }
+  "Push it to a lit cell. On the map, each shows the total you’d end on and the boulders lost."
+}
+
 pub fn losses(turn: Turn) -> Text? {
   if turn.waves.is_empty() { return none }
   waves = if turn.waves.size > 1 { " in {turn.waves.size} waves" } else { "" }
@@ -68,7 +89,8 @@ pub fn forecast(turn: Turn) -> Text {
     :drawn => " It’s a draw."
   }
 
-  "{route(turn.push)} flings off {losses(turn) else "nothing"}. "
+  shoving = if turn.shove is some(it) { " shoves {shove(it)}, and" } else { "" }
+  "{route(turn.push)}{shoving} flings off {losses(turn) else "nothing"}. "
     + "The total ends on {after.total()}, which is {after.band().title}.{verdict}"
 }
 
