@@ -56,7 +56,7 @@
 .shove {
   position: absolute;
   z-index: 2;
-  top: -5px;
+  top: -2px;
   left: 50%;
   translate: -50%;
   padding: 0 3px;

@@ -58,6 +58,11 @@ fn save() { @saved.set(@bout.record()) }
 
 fn new_seed() -> Int { Random.below(1_000_000) }
 
+// The turn whose push is being shown, before any of its waves.
+pub fn rolling_turn() -> Turn? {
+  if @waves_shown == 0 { @bout.turns.last() } else { none }
+}
+
 pub fn shown_wave() -> Wave? {
   turn = try @bout.turns.last()
   turn.waves.get((try @waves_shown) - 1)
@@ -166,7 +171,8 @@ action play_out() {
   turn = @bout.turns.last() else return
   @waves_shown = 0
   if turn.pushed.pile(turn.push.to).top() is some(moved) { sound.thud(moved.weight) }
-  await sleep(if turn.waves.is_empty() { rolling_time } else { wave_time })
+  is_plain = turn.waves.is_empty() and turn.shove is none
+  await sleep(if is_plain { rolling_time } else { wave_time })
   for number, wave in turn.waves {
     @waves_shown = number + 1
     sound.whistle(wave.band)

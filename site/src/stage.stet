@@ -6,7 +6,7 @@ import ./picture/boulders
 import ./picture/drawing { Pen }
 import ./picture/ground
 import ./picture/marks
-import ./picture/scene { Gaze, Scene, Sprite }
+import ./picture/scene { Gaze, Scene, Sprite, ghost }
 import ./picture/sky
 import ./play
 
@@ -18,12 +18,22 @@ var last_move = PointerEvent {}
 
 live gaze: Gaze = if @pointers.count() > 0 {
   :riding
+} else if shove_to_face() is some(cell) {
+  :facing(cell)
 } else if play.selected is some(cell) {
   :facing(cell)
 } else if @is_hovering and play.can_push {
   :riding
 } else {
   :watching
+}
+
+// A shove's three cells can all be seen from above the middle one. The planet doesn't turn for a
+// pointer that's on it, which would then be on some other cell.
+fn shove_to_face() -> Cell? {
+  considered = if play.is_pointing_at_planet { none } else { play.preview }
+  turn = try (play.rolling_turn() else considered)
+  if turn.shove is none { none } else { turn.push.to }
 }
 
 fn animate(canvas: HTMLCanvasElement) {
@@ -70,6 +80,13 @@ fn paint(pen: Pen, width: F64, height: F64) {
 
   sky.paint_ring(pen, globe, @scene.ring_angle(), true)
   paint_boulders(pen, sprites.filter(sprite => sprite.is_near))
+  for turn in play.options {
+    shove = turn.shove else continue
+    shoved =
+      sprites.first_where(it => it.boulder == shove.boulder) else panic("each boulder has a sprite")
+    is_bright = turn.push.to == play.pointed
+    marks.show_landing(pen, shoved, ghost(globe, shove, turn.pushed), shove.landing, is_bright)
+  }
 }
 
 fn paint_boulders(pen: Pen, sprites: [Sprite]) {

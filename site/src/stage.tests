@@ -1,6 +1,9 @@
 import random
 import test_tabs { BrowserTab, TestColor, becomes_true, css, wait }
-import ./visits { advice_on, forecast_on, headline, open_game, past, square }
+import ./rule_set { RuleSet }
+import ./visits {
+  advice_on, forecast_on, headline, listing_foreseen, open_game, past, square, start_push,
+}
 
 with test_tabs
 
@@ -71,7 +74,7 @@ test "the forecast follows the cell that turns under a resting pointer" {
 
 test "a click on the planet makes just the push that was forecast, or none if none was" {
   set_time_limit(180s)
-  tab = open_game()
+  tab = open_game(rules: each(RuleSet.classic, RuleSet.rough))
   var rng = random.new(1), pushes = 0
   for _ in 0..12 {
     tab.click(
@@ -82,11 +85,11 @@ test "a click on the planet makes just the push that was forecast, or none if no
     wait(250ms * rng.below(2))
     point(tab, 360.0 * (rng.float() - 0.5), 280.0 * (rng.float() - 0.5))
     wait(1s)
-    forecast = forecast_on(tab)
+    (forecast, listed) = (forecast_on(tab), listing_foreseen(tab))
     tab.pointer_down()
     tab.pointer_up()
-    wait(500ms)
-    expect past(tab) == [if forecast is some(route) { "Gold {route}" } else { "No pushes yet." }]
+    wait(1100ms)
+    expect past(tab) == [listed]
     pushes += Int(forecast is not none)
     for key in ["u", "escape"] { tab.press(key) }
   }
@@ -173,5 +176,39 @@ test "with reduced motion the planet doesn't swing round to a boulder that's pic
   wait(300ms)
   first = colors_across(tab)
   wait(1s)
+  expect colors_across(tab) == first
+}
+
+fn is_teal(it: TestColor) -> Bool { it.g > it.r + 60 }
+
+test "the planet shows where a shoved boulder will land, though that's over the horizon" {
+  rules = each(RuleSet.classic, RuleSet.rough)
+  tab = open_game(rules: rules)
+  face(tab, "A2")
+  expect is_teal(color(tab, 200.0, -176.0)) == (rules == :rough)
+}
+
+test "the planet turns to a shove that's considered on the map, but not under a pointer" {
+  tab = open_game(rules: :rough)
+  face(tab, "A2")
+
+  // This is on B2, and the gold 3 is in the middle.
+  point(tab, 150.0, 10.0)
+  wait(2s)
+  expect forecast_on(tab) == "A2 → B2" and not is_teal(color(tab, -12.0, 34.0))
+  tab.hover(square("B2"))
+  wait(2s)
+  expect forecast_on(tab) == "A2 → B2" and is_teal(color(tab, -12.0, 34.0))
+}
+
+test "with reduced motion, the picture cuts to a shove with both boulders in their new places" {
+  tab = open_game(rules: :rough)
+  tab.set_reduced_motion(true)
+  start_push(tab, "A2-B2")
+  wait(300ms)
+  first = colors_across(tab)
+  pusher = color(tab, -15.0, 30.0)
+  expect pusher.r > pusher.b + 80 and is_teal(color(tab, 196.0, -32.0))
+  wait(500ms)
   expect colors_across(tab) == first
 }

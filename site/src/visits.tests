@@ -61,3 +61,10 @@ pub fn forecast_on(tab: BrowserTab) -> Text? {
   advice = advice_on(tab)
   if advice.contains("→") { advice.cut_text(" flings off ").0.cut_text(" shoves ").0 } else { none }
 }
+
+// What the list should say after Gold's first push, if that's the one that's forecast.
+pub fn listing_foreseen(tab: BrowserTab) -> Text {
+  if forecast_on(tab) is none { return "No pushes yet." }
+  push = advice_on(tab).cut_text(" flings off ").0
+  "Gold {push.replace(" shoves ", " shoved ").replace(", and", "")}"
+}

@@ -99,7 +99,12 @@ pub fn Globe.outline(self) -> List<Spot> {
 pub fn Globe.visible_part(self, shape: [Vector]) -> List<Spot> {
   front = @front()
   if shape.all(corner => corner.dot(front) <= 0.0) { return [] }
-  shape.map(corner => @spot(corner.minus(front.times(min(corner.dot(front), 0.0))).unit()))
+  shape.map(corner => @spot(in_sight(corner, front)))
+}
+
+// The place itself if it can be seen, or else the nearest one on the horizon.
+pub fn in_sight(ground: Vector, front: Vector) -> Vector {
+  ground.minus(front.times(min(ground.dot(front), 0.0))).unit()
 }
 
 pub fn Globe.cell_under(self, x: F64, y: F64) -> Cell? {

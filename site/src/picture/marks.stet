@@ -2,6 +2,7 @@
 import browser
 import math { tau }
 import ../grid { Cell }
+import ./boulders
 import ./drawing { Pen, dot, fill, label, stroke }
 import ./globe { Globe, Spot, borders }
 import ./scene { Sprite }
@@ -18,6 +19,43 @@ pub fn circle_boulder(pen: Pen, sprite: Sprite) {
   pen.stroke_style = "white"
   pen.line_width = 3
   pen.stroke()
+}
+
+// An arrow from a boulder to its ghost, which bears the name of a cell that may be round the back.
+pub fn show_landing(pen: Pen, boulder: Sprite, ghost: Sprite, landing: Cell, is_bright: Bool) {
+  arrow(pen, boulder, ghost)
+  pen.save()
+  pen.global_alpha = if is_bright { 0.75 } else { 0.5 }
+  boulders.paint(pen, ghost)
+  pen.global_alpha = 1.0
+  pen.set_line_dash([5.0, 4.0])
+  circle_boulder(pen, ghost)
+  pen.shadow_color = "#0a0920"
+  pen.shadow_blur = 4
+  name = if grid.is_pole(landing) { "pole" } else { grid.name(landing) }
+  label(pen, ghost.at, name, max(0.75 * ghost.radius, 10.0), "white")
+  pen.restore()
+}
+
+fn arrow(pen: Pen, from: Sprite, to: Sprite) {
+  (right, down) = (to.at.x - from.at.x, to.at.y - from.at.y)
+  tip = right.hypot(down) - 1.3 * to.radius
+  head = max(0.5 * to.radius, 6.0)
+  tail = min(from.radius, tip - head)
+  corners = [
+    Spot { x: tail, y: -0.15 * head },
+    Spot { x: tip - head, y: -0.15 * head },
+    Spot { x: tip - head, y: -0.6 * head },
+    Spot { x: tip, y: 0.0 },
+  ]
+
+  outline = corners + corners.reversed().map(it => Spot { x: it.x, y: -it.y })
+  pen.save()
+  pen.translate(from.at.x, from.at.y)
+  pen.rotate(down.atan2(right))
+  stroke(pen, outline, "rgb(12 8 36 / 0.7)", 2.0)
+  fill(pen, outline, "white")
+  pen.restore()
 }
 
 pub fn cross_boulder(pen: Pen, sprite: Sprite) {

@@ -2,7 +2,7 @@
 import ../grid { Cell }
 import ../pile { Boulder }
 import ../planet { Patch }
-import ./globe { Globe, middle }
+import ./globe { Globe, in_sight, middle }
 import ./vector { Vector, direction }
 
 pub const ring_radius = 1.92
@@ -20,6 +20,13 @@ pub data Rock { boulder: Boulder, place: Place }
 // A boulder that has long been in the ring.
 pub fn Rock.in_ring(boulder: Boulder) -> Rock {
   Rock { boulder, place: :flying(direction(0.0, 2.4 * F64(boulder.id)), settling_seconds) }
+}
+
+// A boulder as it would rest on a patch. If that's round the back, it hangs over the horizon there.
+pub fn Rock.foreseen(boulder: Boulder, home: Patch, globe: Globe) -> Rock {
+  (ground, front) = (middle(home.cell), globe.front())
+  lift = max(resting_lift(boulder, home), 0.15 - 0.4 * ground.dot(front))
+  Rock { boulder, place: :aboard(home.cell, in_sight(ground, front), lift) }
 }
 
 // The share of a gap to close in this much time, which gives the same motion at any frame rate.

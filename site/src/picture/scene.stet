@@ -4,7 +4,7 @@ import math { pi, tau }
 import ../grid { Cell }
 import ../opening
 import ../pile { Boulder, Side }
-import ../planet { Planet }
+import ../planet { Planet, Shove }
 import ../spin { Band }
 import ./globe { Globe, Spot, middle }
 import ./rock { Rock, easing, settling_seconds }
@@ -62,10 +62,13 @@ fn Scene.ease(edit self, seconds: F64, planet: Planet, gaze: Gaze) {
   @spun += spin
   if gaze != :watching { @orbit += spin }
   @aim(gaze, seconds)
+
+  // Boulders wait while the planet swings round, or a shove could be over before it came into view.
+  is_swinging = gaze is :facing(cell) and @angle_to(cell).abs() > 0.5
   ring_angle = @ring_angle()
   for edit rock in @rocks {
     match planet.patches.first_where(patch => patch.pile.boulders().has(rock.boulder)) {
-      some(home) => rock.roll_toward(home, seconds)
+      some(home) => rock.roll_toward(home, if is_swinging { 0.0 } else { seconds })
       none => rock.fly(seconds, ring_angle)
     }
   }
@@ -77,12 +80,17 @@ fn Scene.aim(edit self, gaze: Gaze, seconds: F64) {
     :riding => return
     :facing(cell) => {
       share = easing(seconds, 8.0)
-      gap = @spun - @orbit + middle(cell).longitude() + pi / 2.0
-      @orbit += (gap - tau * (gap / tau).round()) * share
+      @orbit += @angle_to(cell) * share
       goal = (middle(cell).latitude() + 0.1).clamp(-steepest_tilt, steepest_tilt)
       @tilt += (goal - @tilt) * share
     }
   }
+}
+
+// How far the viewer has to go to face a cell, by the shorter way round.
+fn Scene.angle_to(self, cell: Cell) -> F64 {
+  gap = @spun - @orbit + middle(cell).longitude() + pi / 2.0
+  gap - tau * (gap / tau).round()
 }
 
 pub fn Scene.drag(edit self, right: F64, down: F64) {
@@ -105,6 +113,17 @@ pub fn Scene.cell_under(self, globe: Globe, planet: Planet, x: F64, y: F64) -> C
 // The boulders, from the furthest to the nearest.
 pub fn Scene.sprites(self, globe: Globe, planet: Planet) -> List<Sprite> {
   @rocks.map(rock => @sprite(rock, globe, planet)).sorted_by(sprite => sprite.at.depth)
+}
+
+// A shoved boulder where it will land, given the planet just after the shove.
+pub fn ghost(globe: Globe, shove: Shove, pushed: Planet) -> Sprite {
+  rock = Rock.foreseen(shove.boulder, pushed.patches[shove.landing], globe)
+  radius = rock.radius() * globe.scale()
+  var at = globe.project(rock.point(globe, 0.0))
+
+  // One that hangs over the horizon would otherwise be cut off by a low canvas.
+  at.y = min(max(at.y, 1.1 * radius), globe.height - 1.1 * radius)
+  Sprite { boulder: shove.boulder, at, radius, is_near: true }
 }
 
 fn Scene.sprite(self, rock: Rock, globe: Globe, planet: Planet) -> Sprite {

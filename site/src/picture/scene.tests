@@ -1,4 +1,6 @@
 import random
+import ../rule_set { RuleSet }
+import ../sketches { cell_named, planet_of, short_name, turn_of }
 
 fn run(edit scene: Scene, planet: Planet) {
   for _ in 0..100 { scene.advance(0.1, planet) }
@@ -62,8 +64,9 @@ fn measures(scene: Scene, planet: Planet) -> List<F64> {
 test "whatever happens in a game, a calm scene has come to rest by the next frame" (
   seed: Int,
   gazes: List<Gaze>,
+  rules: RuleSet,
 ) {
-  var rng = random.new(seed), game = opening.deal(seed, :gold, :classic)
+  var rng = random.new(seed), game = opening.deal(seed, :gold, rules)
   var scene = Scene { is_calm: true }
   while rng.choice(game.pushes()) is some(push) and game.turn(push) is some(turn) {
     for planet in [turn.pushed] + turn.waves.map(wave => wave.after) {
@@ -81,4 +84,60 @@ test "whatever happens in a game, a calm scene has come to rest by the next fram
 
     game = turn.after
   }
+}
+
+// Every step between neighbors, in a scene that has come to face the first of them.
+fn for_each_step(check: fn(Cell, Cell, Scene)) {
+  planet = opening.deal(1, :gold, :rough).planet
+  for from in grid.cells {
+    var scene = Scene { is_calm: true }
+    scene.advance(0.1, planet, gaze: :facing(from))
+    for to in grid.neighbors[from] {
+      for stretch in [0.0, 0.35, 0.7] { check(from, to, Scene { ..scene, stretch }) }
+    }
+  }
+}
+
+test "a shove's ghost is on the canvas and clear of the shoved boulder, even round the back" {
+  (width, height) = each((782.0, 548.0), (368.0, 170.0))
+  boulder = Boulder { id: 0, side: :teal, weight: 2 }
+  for_each_step((from, to, scene) => {
+    globe = scene.globe(width, height)
+    shove = Shove { boulder, landing: grid.beyond(from, to) }
+    it = ghost(globe, shove, planet_of("{short_name(shove.landing)}:g3t2"))
+    expect it.radius < it.at.x < width - it.radius and it.radius < it.at.y < height - it.radius
+    start = globe.spot(middle(to))
+    expect (it.at.x - start.x).hypot(it.at.y - start.y) > 2.0 * it.radius
+  })
+}
+
+test "from above any cell, all its neighbors can be seen, and so can the whole of a shove" {
+  for_each_step((_, to, scene) => {
+    expect middle(to).dot(scene.globe(800.0, 500.0).front()) > 0.0
+  })
+}
+
+test "both boulders of a shove that's round the back roll only once they're in view" {
+  game = opening.deal(1, :gold, :rough)
+  turn = turn_of(game, "A2-B2")
+  var scene = Scene { is_calm: true }
+  scene.advance(0.1, game.planet, gaze: :facing(cell_named("E2")))
+  scene.is_calm = false
+  var frames_rolling = 0
+  for _ in 0..60 {
+    scene.advance(1.0 / 60.0, turn.pushed, gaze: :facing(turn.push.to))
+    front = scene.globe(800.0, 500.0).front()
+    rolling = scene.rocks.count(rock => {
+      rock.place is :aboard(cell, ground, _)
+        and 0.7 < ground.dot(middle(cell)) < 0.99
+        and ground.dot(front) > 0.3
+    })
+
+    frames_rolling += Int(rolling == 2)
+  }
+
+  expect frames_rolling >= 10
+  expect scene.rocks.all(
+    rock => rock.place is :aboard(cell, ground, _) and ground.dot(middle(cell)) > 0.999
+  )
 }
