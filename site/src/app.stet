@@ -44,7 +44,7 @@ view Page() {
   <main class="dark" on.keydown={press_key(event)}>
     <header>
       <h1>"King of the Spinning Egg"</h1>
-      <p class="badge rule-set">"{play.bout.setup.rules.title} rules"</p>
+      <p class="badge primary rule-set">"{play.bout.setup.rules.title} rules"</p>
       <Toolbar/>
     </header>
     <Scores/>

@@ -280,3 +280,11 @@ test "a hint doesn't outlast the position that it was for" {
   wait(2s)
   expect tab.count(css(".hinted")) == 0
 }
+
+test "How to play explains both sets of rules" {
+  tab = open_game()
+  tab.click("Rules")
+  expect tab.texts(css(".rules h3")).starts_with(["Classic", "Rough"])
+  expect tab.has_text(css(".rules"), "knocks it to the cell beyond")
+  expect tab.has_text(css(".rules"), "below 100 boils off 2 ice")
+}

@@ -1,6 +1,7 @@
 .gauge { grid-area: gauge; display: flex; flex-wrap: wrap; justify-content: space-between; align-items: baseline; gap: 0 1rem; container-type: inline-size }
 p { color: var(--dim); font-variant-numeric: tabular-nums }
 strong { font-size: 1.25rem; color: white }
+.fast { color: var(--alarm); font-weight: 600 }
 
 .ruler { position: relative; display: grid; grid-template-columns: repeat(8, minmax(0, 1fr)); width: 100%; margin-top: 0.9rem }
 
@@ -34,6 +35,10 @@ b { font-weight: 600 }
 }
 
 .coming { background: var(--alarm) }
+
+@container (max-width: 660px) {
+  .boil { order: 1; width: 100%; text-align: end }
+}
 
 @container (max-width: 480px) {
   p { font-size: 0.72rem }

@@ -12,6 +12,9 @@ pub view Gauge() {
       <strong>"Total {@total}"</strong>
       " = boulders {@total - play.planet.ice} + ice {play.planet.ice}"
     </p>
+    if play.planet.rules == :rough {
+      <p class="boil" class.fast={play.planet.boil() > 1}>{words.boil(play.planet)}</p>
+    }
     <p class="margin">{words.margin(@total)}</p>
     <div class="ruler">
       for mark in Band.all {

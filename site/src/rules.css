@@ -2,3 +2,4 @@
 h2 { outline: none }
 ol { display: grid; gap: 0.6rem; margin: 0.8rem 0; padding: 0; list-style: none }
 strong { color: #fbbd37 }
+h3 { margin: 1rem 0 0.2rem }

@@ -1,11 +1,14 @@
 // How to play.
 import widgets/dialog
+import ./planet { fast_boil_total }
 import ./spin { Band, band_width }
 
 // `children` is the list of keyboard shortcuts.
 pub view RulesDialog(on.close, children: view()) {
   <dialog.Dialog class="rules" aria-label="How to play" on.close={on.close()}>
     <h2 tabindex="-1" autofocus>"How to play"</h2>
+    <p>"There are two sets of rules, and you choose one when you start a new game."</p>
+    <h3>"Classic"</h3>
     <ol>
       <Rule title="Push.">
         "On your turn, move one of your boulders to a neighboring cell, on the planet or on the "
@@ -32,6 +35,23 @@ pub view RulesDialog(on.close, children: view()) {
       <Rule title="Win.">
         "Be the last side with three boulders aboard. If one wave takes both sides below three, "
         "it’s a draw."
+      </Rule>
+    </ol>
+    <h3>"Rough"</h3>
+    <p>"Rough is Classic with these changes."</p>
+    <ol>
+      <Rule title="Shove.">
+        "Push into a lighter boulder of the other side’s, loose or on top of a stack, and yours "
+        "takes its place and knocks it to the cell beyond. It lands on any boulder there, and "
+        "shoves nothing. Both move before the spin is worked out. A shove isn’t optional, but if "
+        "the cell beyond has a stack there’s no shove, and the push goes as in Classic."
+      </Rule>
+      <Rule title="Beyond.">
+        "That’s the next cell in a straight line, round the ring or along the column. A shove into "
+        "a pole comes out in the opposite column: A and D, B and E, or C and F."
+      </Rule>
+      <Rule title="Fast boil.">
+        "A push that starts with the total below {fast_boil_total} boils off 2 ice."
       </Rule>
     </ol>
     <details>

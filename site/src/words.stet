@@ -2,7 +2,7 @@
 import ./game { Standing, Turn }
 import ./grid { Cell }
 import ./pile { Boulder, Side }
-import ./planet { Planet, Push, Shove, Wave }
+import ./planet { Planet, Push, Shove, Wave, fast_boil_total }
 import ./rival { Rival }
 import ./spin { Band }
 
@@ -96,6 +96,12 @@ pub fn forecast(turn: Turn) -> Text {
 
 pub fn limit(band: Band) -> Text {
   if band == :breakup { "all fly" } else { "limit {band.limit}" }
+}
+
+// This is only for Rough rules.
+pub fn boil(planet: Planet) -> Text {
+  if planet.boil() == 1 { return "Ice boils faster below {fast_boil_total}" }
+  "Ice boils at {planet.boil()} a push"
 }
 
 // How far the total has to fall to reach the next band.
