@@ -35,9 +35,11 @@ h1 { font-size: 1.55rem; font-weight: 600; color: #f3ecd9 }
 .tools { display: flex; gap: 0.25rem }
 aside { grid-area: aside; display: flex; flex-direction: column; gap: 0.6rem }
 
-.sky { grid-area: sky; position: relative }
+/* The ending's banner takes its room from the canvas, so that it covers no boulder. */
+.sky { grid-area: sky; position: relative; display: grid; grid-template: minmax(0, 1fr) auto / minmax(0, 1fr) }
 
 .sky canvas {
+  grid-area: 1 / 1 / 2 / 2;
   position: absolute;
   inset: 0;
   width: 100%;

@@ -1,6 +1,5 @@
 .ending {
-  position: absolute;
-  inset: auto 0 0.4rem;
+  grid-row: 2;
   display: flex;
   align-items: center;
   gap: 0.9rem;

@@ -68,7 +68,7 @@ pub view Ending() {
   if play.is_playing_out { return }
 
   setup = play.bout.setup
-  reason = words.ending(play.bout.game.standing) else return
+  reason = words.ending(play.bout.game.standing, setup.rival) else return
 
   <div class="ending">
     if play.bout.game.standing is :won(side) {

@@ -70,6 +70,7 @@ test "each new game has its own deal, which outlasts a reload" {
 test "a person who beats the page is told so, and plays the same rival again" {
   tab = open_game(pushes: "E4-E5 B2-B1 E5-S B1-C1 E2-E3 D4-D3", rival: :haumea)
   expect headline(tab) == "You are King of the Egg!"
+  expect tab.texts(css(".ending p")) == ["You win, as Haumea fell below three boulders first."]
   tab.click("Play again")
   expect headline(tab) == "Your push" and scores(tab) == "You 7 aboard, Haumea 7 aboard"
 }
@@ -99,4 +100,15 @@ test "Play again keeps the rules" {
   tab = open_game(pushes: "E4-E5 B2-B1 E5-S B1-C1 E2-E3 D4-D3", rules: rules)
   tab.click("Play again")
   expect rules_on(tab) == "{rules.title} rules" and past(tab) == ["No pushes yet."]
+}
+
+test "the ending's banner covers neither the planet nor the map" {
+  set_time_limit(120s)
+  tab = open_game(pushes: "E4-E5 B2-B1 E5-S B1-C1 E2-E3 D4-D3", rival: :haumea)
+  for (width, height) in [(1280, 800), (390, 800), (844, 390)] {
+    tab.resize(width, height)
+    (banner, canvas) = (tab.bounding_box(css(".ending")), tab.bounding_box(css("canvas")))
+    expect not banner.overlaps(canvas) and not banner.overlaps(tab.bounding_box(css(".chart")))
+    expect canvas.height >= 90.0 and banner.y + banner.height <= F64(height)
+  }
 }

@@ -54,6 +54,7 @@ test "the page goes on pushing while a person has no push, until it wins" with t
     rival: :comet,
   )
   expect becomes_true(15s, () => headline(tab) == "Comet is King of the Egg!")
+  expect tab.texts(css(".ending p")) == ["You fell below three boulders first, so Comet wins."]
   expect tab.count(css(".past .gold")) == 7 and tab.count(css(".past .teal")) == 9
 }
 

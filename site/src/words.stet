@@ -44,10 +44,11 @@ pub fn standing(it: Standing, rival: Rival) -> Text {
   }
 }
 
-pub fn ending(it: Standing) -> Text? {
+pub fn ending(it: Standing, rival: Rival) -> Text? {
   match it {
     :to_push(_) => none
-    :won(side) => "{side.other().title} fell below three boulders first, so {side.title} wins."
+    :won(:gold) if rival != :friend => "You win, as {rival.title} fell below three boulders first."
+    :won(side) => "{player(side.other(), rival)} fell below three boulders first, so {player(side, rival)} wins."
     :drawn => "One wave took both sides below three boulders, so neither was the last."
   }
 }
