@@ -76,7 +76,7 @@ view Square(cell: Cell) {
     class.reached={@last?.push.to == cell or @last?.shove?.landing == cell}
     style.--distance={grid.distance(cell)}
     tabindex={if @focused == cell { 0 } else { -1 }}
-    aria-label={words.cell(play.planet, cell) + words.shoves_at(play.options, cell)}
+    aria-label={words.cell(play.planet, cell, play.is_at_risk(cell)) + words.shoves_at(play.options, cell)}
     aria-pressed={play.selected == cell}
     on.click={play.choose(cell)}
     on.focus={note_focus(cell)}
@@ -90,7 +90,7 @@ view Square(cell: Cell) {
     </span>
     if play.planet.pile(cell).boulders().any(boulder => play.is_doomed(boulder)) {
       <span class="risk doomed">"×"</span>
-    } else if play.planet.is_at_risk(cell) {
+    } else if play.is_at_risk(cell) {
       <span class="risk">"!"</span>
     }
     if @option is some(turn) { <Outcome turn={turn}/> }

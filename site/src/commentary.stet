@@ -6,7 +6,7 @@ live advice = if play.preview is some(turn) {
   words.forecast(turn)
 } else if play.selected is not none {
   words.choices(play.options)
-} else if play.bout.game.mover() is none and not play.is_playing_out {
+} else if play.is_over {
   "The game is over. Play again, or undo to try another ending."
 } else if play.bout.turns.last() is some(last) and last.after.mover() == last.side {
   "{last.side.other().title} has no boulder that can move, so {last.side.title} pushes again."
@@ -28,7 +28,7 @@ pub view Advice() {
 pub view Key() {
   <ul class="key" aria-label="Key to the map">
     <li>"Top left number: distance from the axis"</li>
-    <li><span class="risk">"!"</span> "flies in the next band"</li>
+    if not play.is_over { <li><span class="risk">"!"</span> "flies in the next band"</li> }
     <li><span class="swatch stacks_only"></span> "only stacks hold"</li>
     <li><span class="swatch lost"></span> "nothing holds"</li>
     if play.bout.setup.rules == :rough {

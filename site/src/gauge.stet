@@ -12,10 +12,10 @@ pub view Gauge() {
       <strong>"Total {@total}"</strong>
       " = boulders {@total - play.planet.ice} + ice {play.planet.ice}"
     </p>
-    if play.planet.rules == :rough {
+    if play.planet.rules == :rough and not play.is_over {
       <p class="boil" class.fast={play.planet.boil() > 1}>{words.boil(play.planet)}</p>
     }
-    <p class="margin">{words.margin(@total)}</p>
+    if not play.is_over { <p class="margin">{words.margin(@total)}</p> }
     <div class="ruler">
       for mark in Band.all {
         <div class="band" aria-current={mark == @band} style.--heat={Int(mark)}>

@@ -112,3 +112,14 @@ test "the ending's banner covers neither the planet nor the map" {
     expect canvas.height >= 90.0 and banner.y + banner.height <= F64(height)
   }
 }
+
+test "a game that's over warns of no next band, until it's undone" {
+  tab = open_game(
+    pushes: "E4-E5 B2-B1 E5-S B1-C1 E2-E3 D4-D3",
+    rules: each(RuleSet.classic, RuleSet.rough),
+  )
+  expect tab.count(css(".risk, .margin, .boil")) == 0
+  expect tab.name_of(square("A2")) == "A2, distance 3, gold 3"
+  tab.click("Undo")
+  expect tab.count(css(".chart .risk")) > 0 and tab.has_text(css(".margin"), "less to reach")
+}

@@ -39,6 +39,7 @@ var waves_shown: Int? = none
 pub live is_playing_out = @waves_shown is not none
 pub live is_thinking = not @is_playing_out and @bout.is_pages_turn()
 pub live can_push = not @is_playing_out and not @is_thinking and @bout.game.mover() is not none
+pub live is_over = not @is_playing_out and @bout.game.mover() is none
 pub live planet = shown_planet()
 pub live shown_turns: List<Turn> = @bout.turns[..@bout.turns.size - Int(@is_playing_out)]
 
@@ -80,6 +81,9 @@ pub fn option_at(cell: Cell) -> Turn? { @options.first_where(turn => turn.push.t
 
 // Whether the push that's being considered would fling this boulder off.
 pub fn is_doomed(boulder: Boulder) -> Bool { @preview is some(turn) and turn.flings(boulder) }
+
+// Once the game is over, there's no next band to warn of.
+pub fn is_at_risk(cell: Cell) -> Bool { not @is_over and @planet.is_at_risk(cell) }
 
 pub fn can_select(cell: Cell) -> Bool {
   @can_push and @bout.game.pushes().any(push => push.from == cell)

@@ -9,14 +9,14 @@ import ./spin { Band }
 fn boulder(it: Boulder) -> Text { "{it.side.name} {it.weight}" }
 
 // For a screen reader.
-pub fn cell(planet: Planet, place: Cell) -> Text {
+pub fn cell(planet: Planet, place: Cell, is_at_risk: Bool) -> Text {
   contents = match planet.pile(place) {
     :empty => "empty"
     :loose(it) => boulder(it)
     :stack(under, over) => "{boulder(over)} on {boulder(under)}"
   }
 
-  risk = if planet.is_at_risk(place) { ", at risk" } else { "" }
+  risk = if is_at_risk { ", at risk" } else { "" }
   "{grid.name(place)}, distance {grid.distance(place)}, {contents}{risk}"
 }
 
