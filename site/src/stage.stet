@@ -73,6 +73,13 @@ fn paint(pen: Pen, width: F64, height: F64) {
   sky.paint_stars(pen, globe, @scene.orbit)
   sky.paint_ring(pen, globe, @scene.ring_angle(), false)
   paint_boulders(pen, sprites.filter(sprite => not sprite.is_near))
+
+  // Crosses go over all the boulders, and only the planet itself can hide one.
+  doomed = sprites.filter(sprite => play.is_doomed(sprite.boulder))
+  for sprite in doomed {
+    if sprite.is_behind(globe) { marks.cross_boulder(pen, sprite, sprites) }
+  }
+
   ground.paint(pen, globe, play.planet)
   for turn in play.options {
     marks.light_cell(pen, globe, turn.push.to, turn.push.to == play.pointed)
@@ -87,6 +94,10 @@ fn paint(pen: Pen, width: F64, height: F64) {
     is_bright = turn.push.to == play.pointed
     marks.show_landing(pen, shoved, ghost(globe, shove, turn.pushed), shove.landing, is_bright)
   }
+
+  for sprite in doomed {
+    if not sprite.is_behind(globe) { marks.cross_boulder(pen, sprite, sprites) }
+  }
 }
 
 fn paint_boulders(pen: Pen, sprites: [Sprite]) {
@@ -95,8 +106,6 @@ fn paint_boulders(pen: Pen, sprites: [Sprite]) {
     if play.selected is some(cell) and play.planet.pile(cell).top() == sprite.boulder {
       marks.circle_boulder(pen, sprite)
     }
-
-    if play.is_doomed(sprite.boulder) { marks.cross_boulder(pen, sprite) }
   }
 }
 

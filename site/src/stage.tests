@@ -212,3 +212,13 @@ test "with reduced motion, the picture cuts to a shove with both boulders in the
   wait(500ms)
   expect colors_across(tab) == first
 }
+
+test "a pinned boulder that would fly off has a cross that can be seen" {
+  tab = open_game(pushes: "A2-F2 A3-B3 E2-E3 D4-D5")
+  face(tab, "E3")
+  cross = TestColor { r: 224, g: 34, b: 76, a: 255 }
+  expect color(tab, 7.0, 57.0) != cross
+  tab.hover(square("E2"))
+  wait(500ms)
+  expect color(tab, 7.0, 57.0) == cross
+}

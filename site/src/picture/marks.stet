@@ -58,8 +58,12 @@ fn arrow(pen: Pen, from: Sprite, to: Sprite) {
   pen.restore()
 }
 
-pub fn cross_boulder(pen: Pen, sprite: Sprite) {
-  corner = Spot { x: sprite.at.x + 0.8 * sprite.radius, y: sprite.at.y - 0.8 * sprite.radius }
+// In a stack, each boulder's cross is on the side that's away from the other.
+pub fn cross_boulder(pen: Pen, sprite: Sprite, sprites: [Sprite]) {
+  other = sprites.first_where(it => it.cell == sprite.cell and it.boulder != sprite.boulder)
+  angle = if other is some(it) { (sprite.at.y - it.at.y).atan2(sprite.at.x - it.at.x) } else { -tau / 8.0 }
+  reach = 1.13 * sprite.radius
+  corner = Spot { x: sprite.at.x + reach * angle.cos(), y: sprite.at.y + reach * angle.sin() }
   dot(pen, corner, 10.0, "#e0224c")
   label(pen, corner, "×", 16.0, "white")
 }

@@ -38,6 +38,10 @@ pub data Sprite {
   trail: List<Spot> = [],
 }
 
+pub fn Sprite.is_behind(self, globe: Globe) -> Bool {
+  not @is_near and globe.cell_under(@at.x, @at.y) is not none
+}
+
 pub fn Scene.globe(self, width: F64, height: F64) -> Globe {
   Globe { width, height, turn: @spun - @orbit, tilt: @tilt, stretch: @stretch }
 }
