@@ -8,6 +8,7 @@
   --line: #b9adff2b;
   --dim: #c3bce0;
   --alarm: #ff8fa6;
+  --tools-height: 32px;
   background: #0a0920;
 }
 
@@ -93,8 +94,44 @@ aside { grid-area: aside; display: flex; flex-direction: column; gap: 0.6rem }
   h1 { font-size: 1.25rem }
 }
 
+/* Stet's look makes buttons taller for a finger. */
+@media (pointer: coarse) {
+  :root { --tools-height: 44px }
+}
+
+/* On an upright phone, the planet gets the height that the map and the forecast leave. */
 @media (max-width: 560px) {
-  main > header { justify-content: center }
+  main {
+    grid-template-rows: auto auto clamp(130px, 100dvh - var(--tools-height) - 592px, 56vw) auto 1fr;
+    gap: 0.25rem;
+    padding-top: 0.35rem;
+  }
+
+  main > header { justify-content: center; gap: 0.1rem 0.5rem }
+  h1 { font-size: min(1.25rem, 5.2vw) }
+  .rule-set { margin-inline-end: 0 }
+  aside { gap: 0.3rem }
   .tools { width: 100%; justify-content: space-between; gap: 0 }
+  .tools button { padding-inline: 0.45rem; gap: 0.25rem; font-size: 0.8rem }
+}
+
+/* On a phone that's on its side, they're beside it, and only the key and the list are further down. */
+@media (min-width: 561px) and (max-height: 500px) {
+  main {
+    grid-template:
+      "header header" auto
+      "scores aside" auto
+      "sky aside" max(130px, 100dvh - var(--tools-height) - 150px)
+      "gauge aside" auto
+      ". aside" 1fr
+      / minmax(0, 1fr) minmax(0, 1fr);
+    gap: 0.2rem 0.8rem;
+    padding: 0.2rem 0.7rem 0.6rem;
+    background: radial-gradient(circle at 25% 50dvh, #221b54, #0a0920 420px);
+  }
+
+  main > header { gap: 0 0.5rem }
+  h1 { font-size: min(1.25rem, 2.6vw) }
+  aside { gap: 0.2rem }
   .tools button { padding-inline: 0.45rem; gap: 0.25rem; font-size: 0.8rem }
 }

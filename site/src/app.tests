@@ -1,8 +1,10 @@
+import json
 import random
-import test_tabs { becomes_true, css, open_tab, wait }
+import test_tabs { becomes_true, css, open_blank_tab, open_tab, wait }
+import ./rule_set { RuleSet }
 import ./visits {
-  crossroads, forecast_on, headline, make_pushes, open_game, open_saved, past, rules_on, scores, square,
-  start_push,
+  crossroads, forecast_on, headline, make_pushes, open_game, open_saved, past, record_of, rules_on,
+  scores, square, start_push,
 }
 
 with test_tabs
@@ -247,6 +249,28 @@ test "the page fits a small phone" {
   tab = open_game(rival: :haumea)
   tab.resize(340, 700)
   expect not tab.overflows_horizontally(css("html"))
+}
+
+test "a phone shows the planet, the whole map and the forecast together, either way up" {
+  set_time_limit(180s)
+  (width, height) = each((390, 800), (844, 390))
+  tab = open_blank_tab()
+  if each(false, true) { tab.add_touch_screen() }
+  rules = each(RuleSet.classic, RuleSet.rough)
+  tab.store(:local, "game", json.encode(record_of("", :haumea, rules: rules)))
+  tab.set_frame_rate(4)
+  tab.resize(width, height)
+  tab.visit("/")
+  tab.click(square("A2"))
+  tab.focus(square("B2"))
+  expect forecast_on(tab) == "A2 → B2" and not tab.overflows_horizontally(css("html"))
+  boxes = tab.bounding_boxes(css("canvas, .chart, .advice, .gauge, .rule-set"))
+  for number, box in boxes {
+    expect box.y >= 0.0 and box.y + box.height <= F64(height)
+    expect not boxes[..number].any(other => other.overlaps(box))
+  }
+
+  expect boxes.size == 5 and tab.bounding_box(css("canvas")).height >= 160.0
 }
 
 // Stet draws its notices outside `main`, in colors of their own. A test can read only a canvas's

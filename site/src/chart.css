@@ -70,5 +70,11 @@
 .forecast { box-shadow: inset 0 0 18px #ffffff90 }
 
 @media (max-width: 560px) {
-  .chart { --row: 46px; gap: 2px }
+  .chart { --row: 41px; gap: 2px }
+}
+
+@media (min-width: 561px) and (max-height: 500px) {
+  .chart { --row: clamp(32px, (100dvh - var(--tools-height) - 96px) / 7, 50px); gap: 2px }
+  .outcome { right: 2px; bottom: 1px; gap: 0 }
+  .outcome > * { line-height: 1.1 }
 }

@@ -25,3 +25,12 @@ em { color: var(--alarm); font-style: normal }
   .advice, .key, .past { order: 1 }
   .past { flex-basis: 8rem }
 }
+
+@media (max-width: 560px), (max-height: 500px) {
+  .advice { flex: none; height: 3.3rem; padding: 0 0.6rem; font-size: 0.78rem; line-height: 1.25 }
+}
+
+@media (min-width: 561px) and (max-height: 500px) {
+  .advice { order: 0 }
+  .past { flex-basis: 8rem }
+}

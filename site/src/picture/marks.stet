@@ -13,11 +13,13 @@ pub fn light_cell(pen: Pen, globe: Globe, cell: Cell, is_bright: Bool) {
   stroke(pen, corners, "#efeaff", 2.0)
 }
 
-pub fn circle_boulder(pen: Pen, sprite: Sprite) {
+pub fn circle_boulder(pen: Pen, sprite: Sprite) { ring(pen, sprite.at, 1.3 * sprite.radius, 3.0) }
+
+fn ring(pen: Pen, at: Spot, radius: F64, width: F64) {
   pen.begin_path()
-  pen.arc(sprite.at.x, sprite.at.y, sprite.radius * 1.3, 0, tau)
+  pen.arc(at.x, at.y, radius, 0, tau)
   pen.stroke_style = "white"
-  pen.line_width = 3
+  pen.line_width = width
   pen.stroke()
 }
 
@@ -29,7 +31,7 @@ pub fn show_landing(pen: Pen, boulder: Sprite, ghost: Sprite, landing: Cell, is_
   boulders.paint(pen, ghost)
   pen.global_alpha = 1.0
   pen.set_line_dash([5.0, 4.0])
-  circle_boulder(pen, ghost)
+  ring(pen, ghost.at, max(1.3 * ghost.radius, 12.0), 2.0)
   pen.shadow_color = "#0a0920"
   pen.shadow_blur = 4
   name = if grid.is_pole(landing) { "pole" } else { grid.name(landing) }
@@ -60,8 +62,8 @@ fn arrow(pen: Pen, from: Sprite, to: Sprite) {
 
 // In a stack, each boulder's cross is on the side that's away from the other.
 pub fn cross_boulder(pen: Pen, sprite: Sprite, sprites: [Sprite]) {
-  other = sprites.first_where(it => it.cell == sprite.cell and it.boulder != sprite.boulder)
-  angle = if other is some(it) { (sprite.at.y - it.at.y).atan2(sprite.at.x - it.at.x) } else { -tau / 8.0 }
+  other = sprites.first_where(it => it.cell == sprite.cell and it.boulder != sprite.boulder)?.at
+  angle = if other is some(it) { (sprite.at.y - it.y).atan2(sprite.at.x - it.x) } else { -tau / 8.0 }
   reach = 1.13 * sprite.radius
   corner = Spot { x: sprite.at.x + reach * angle.cos(), y: sprite.at.y + reach * angle.sin() }
   dot(pen, corner, 10.0, "#e0224c")
