@@ -76,7 +76,9 @@ view Square(cell: Cell) {
     class.reached={@last?.push.to == cell or @last?.shove?.landing == cell}
     style.--distance={grid.distance(cell)}
     tabindex={if @focused == cell { 0 } else { -1 }}
-    aria-label={words.cell(play.planet, cell, play.is_at_risk(cell)) + words.shoves_at(play.options, cell)}
+    aria-label={
+      words.cell(play.planet, cell, play.is_at_risk(cell)) + words.shoves_at(play.options, cell)
+    }
     aria-pressed={play.selected == cell}
     on.click={play.choose(cell)}
     on.focus={note_focus(cell)}
@@ -95,7 +97,9 @@ view Square(cell: Cell) {
     }
     if @option is some(turn) { <Outcome turn={turn}/> }
     if @option?.shove is not none { <span class="shove">"shove"</span> }
-    if @arriving is some(shove) { <span class="arriving"><Stone boulder={shove.boulder}/></span> }
+    if @arriving is some(shove) {
+      <span class="arriving"><Stone boulder={shove.boulder}/></span>
+    }
   </button>
 }
 

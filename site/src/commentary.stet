@@ -28,7 +28,9 @@ pub view Advice() {
 pub view Key() {
   <ul class="key" aria-label="Key to the map">
     <li>"Top left number: distance from the axis"</li>
-    if not play.is_over { <li><span class="risk">"!"</span> "flies in the next band"</li> }
+    if not play.is_over {
+      <li><span class="risk">"!"</span> "flies in the next band"</li>
+    }
     <li><span class="swatch stacks_only"></span> "only stacks hold"</li>
     <li><span class="swatch lost"></span> "nothing holds"</li>
     if play.bout.setup.rules == :rough {

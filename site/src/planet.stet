@@ -211,6 +211,25 @@ pub fn Planet.pushed(self, side: Side, push: Push) -> Planet {
   Planet { patches, ice: max(@ice - @boil(), 0), rules: @rules }
 }
 
+// This doesn't use the rule for a shove, and says what no push may do, whatever that rule is.
+pub proof fn a_push_displaces_only_a_lighter_top_of_the_other_side(
+  planet: Planet,
+  side: Side,
+  push: Push,
+  cell: Cell,
+  level: Size,
+) {
+  require planet.allows(side, push) and level < planet.pile(cell).boulders().size
+
+  spec before = planet.pile(cell).boulders()
+  spec stays = planet.pushed(side, push).pile(cell).boulders().get(level) == before[level]
+  claim stays or level == before.size - 1
+  claim stays or cell == push.from or (planet.rules == :rough and cell == push.to)
+  claim if not stays and cell != push.from and planet.pile(push.from).top() is some(pusher) {
+    before[level].side != side and before[level].weight < pusher.weight
+  }
+}
+
 // What moving a pile's top boulder adds to the total: its weight, for each step out from the axis.
 spec fn gain(pile: Pile, from: Cell, to: Cell) -> Int {
   if pile.top() is some(moved) {
@@ -221,9 +240,24 @@ spec fn gain(pile: Pile, from: Cell, to: Cell) -> Int {
 }
 
 fn move_top(edit patches: List<Patch>, from: Cell, to: Cell) {
+  proved require patches.size == grid.cell_count and from != to
+  proved require every cell, patch in patches { patch.cell == cell }
+  proved require patches[from].pile != :empty and not patches[to].pile.is_stack()
+  claim patches.sum(patch => patch.pile.weight()) == old patches.sum(patch => patch.pile.weight())
+  claim patches.sum(patch => patch.share())
+    == old patches.sum(patch => patch.share()) + gain(old patches[from].pile, from, to)
+  claim every side: Side {
+    patches.sum(patch => patch.pile.count(side))
+      == (old patches).sum(patch => patch.pile.count(side))
+  }
+
   boulder = patches[from].pile.top() else panic("there's a boulder to move")
-  patches[from].pile = patches[from].pile.without_top()
-  patches[to].pile = patches[to].pile.with_top(boulder)
+  left = Patch { cell: from, pile: patches[from].pile.without_top() }
+  reached = Patch { cell: to, pile: patches[to].pile.with_top(boulder) }
+  prove left.share() == patches[from].share() - boulder.weight * grid.distance(from)
+  prove reached.share() == patches[to].share() + boulder.weight * grid.distance(to)
+  patches[from] = left
+  patches[to] = reached
 }
 
 // The piles that can't hold at the present spin.

@@ -19,7 +19,11 @@ pub fn record_of(pushes: Str, rival: Rival, rules: RuleSet = :classic) -> Record
   Record { setup: Setup { seed: 1, rival, rules }, pushes: pushes.words().list().map(push_of) }
 }
 
-pub fn open_game(pushes: Str = "", rival: Rival = :friend, rules: RuleSet = :classic) -> BrowserTab {
+pub fn open_game(
+  pushes: Str = "",
+  rival: Rival = :friend,
+  rules: RuleSet = :classic,
+) -> BrowserTab {
   open_saved(json.encode(record_of(pushes, rival, rules: rules)))
 }
 

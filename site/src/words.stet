@@ -71,7 +71,9 @@ pub fn shoves_at(options: [Turn], place: Cell) -> Text {
 
 // A finger can't rest on a cell to get its forecast, so this tells of every shove in advance.
 pub fn choices(options: [Turn]) -> Text {
-  shoves = options.filter_map(turn => turn.shove.map(it => "{grid.name(turn.push.to)} shoves {shove(it)}."))
+  shoves = options.filter_map(
+    turn => turn.shove.map(it => "{grid.name(turn.push.to)} shoves {shove(it)}.")
+  )
   if not shoves.is_empty() { return "Push it to a lit cell. {shoves.join(" ")}" }
   "Push it to a lit cell. On the map, each shows the total you’d end on and the boulders lost."
 }

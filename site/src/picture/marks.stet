@@ -63,7 +63,12 @@ fn arrow(pen: Pen, from: Sprite, to: Sprite) {
 // In a stack, each boulder's cross is on the side that's away from the other.
 pub fn cross_boulder(pen: Pen, sprite: Sprite, sprites: [Sprite]) {
   other = sprites.first_where(it => it.cell == sprite.cell and it.boulder != sprite.boulder)?.at
-  angle = if other is some(it) { (sprite.at.y - it.y).atan2(sprite.at.x - it.x) } else { -tau / 8.0 }
+  angle = if other is some(it) {
+    (sprite.at.y - it.y).atan2(sprite.at.x - it.x)
+  } else {
+    -tau / 8.0
+  }
+
   reach = 1.13 * sprite.radius
   corner = Spot { x: sprite.at.x + reach * angle.cos(), y: sprite.at.y + reach * angle.sin() }
   dot(pen, corner, 10.0, "#e0224c")
