@@ -72,6 +72,7 @@ pub fn best_push(game: Game, depth: Int, seed: Int) -> Push? {
 
   prove turns.is_empty() == (game.mover() is none)
   for tried, turn in turns {
+    // Any score beats the starting one, so the first push that's tried is always taken.
     invariant (best is none) == (tried == 0)
     invariant -beyond_any_score <= best_score < beyond_any_score
 
