@@ -1,5 +1,8 @@
-import test_tabs { css, wait }
-import ./visits { advice_on, open_game, past, square }
+import random
+import test_tabs { becomes_true, css, wait }
+import ./opening
+import ./sketches { short_name }
+import ./visits { advice_on, headline, open_game, past, square }
 import ./rule_set { RuleSet }
 
 with test_tabs
@@ -68,4 +71,33 @@ test "a shoved boulder that would fly off is crossed, and is listed as lost" {
   wait(3s)
   expect past(tab)[0] == "Gold B1 → B2 shoved teal 2 to B3 flung 1 teal"
   expect tab.has_text(css(".total"), "Total 158 ")
+}
+
+test "through a whole Rough game, each push does just what its forecast said" {
+  set_time_limit(300s)
+  tab = open_game(rules: :rough)
+  var rng = random.new(1), game = opening.deal(1, :gold, :rough)
+  while game.mover() is some(side) {
+    shoves = game.pushes().filter(it => game.planet.shove(it) is not none)
+    push = rng.choice(if shoves.is_empty() { game.pushes() } else { shoves })
+      else panic("the game is on")
+    tab.click(square(short_name(push.from)))
+    tab.focus(square(short_name(push.to)))
+    (deed, some(outcome)) =
+      advice_on(tab).cut_text(". The total ends on ") else panic("it has a forecast")
+    count = tab.count(css(".past li:not(.muted)"))
+    tab.press("enter")
+    expect becomes_true(10s, () => tab.count(css(".past li:not(.muted)")) > count)
+    listed = deed
+      .replace("shoves", "shoved")
+      .replace(", and", "")
+      .replace(" flings off nothing", "")
+      .replace("flings off", "flung")
+    expect past(tab)[0] == "{side.title} {listed}"
+    expect tab.texts(css(".total strong")) == ["Total {outcome.cut(',').0}"]
+    expect outcome.contains("wins") == headline(tab).contains("King")
+    game = game.turn(push)?.after else panic("the push is allowed")
+  }
+
+  expect past(tab).count(line => line.contains("shoved")) >= 5
 }
