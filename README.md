@@ -2,12 +2,18 @@
 
 A strategy game on a dwarf planet, drawn on a 2D canvas. Push your boulders toward the poles and the
 planet spins faster, stretches, and flings off whatever is left near its tips. The last side with
-three boulders aboard wins. Play the page, at one of three strengths, or a friend at the same screen.
+three boulders aboard wins. Play the page, at one of three strengths, or a friend at the same screen,
+by Classic or Rough rules.
 
 Click a boulder and then a lit cell, on the planet or on the flat map. Each lit cell on the map shows
 the total that the push would end on, and the boulders that each side would lose. Drag the planet to
 look round it. On the map, the arrow keys move and Enter picks. U undoes, H gives a hint, N starts a
 new game and ? shows the rules. After a hint on the map, Enter makes its push.
+
+Once a boulder is picked, the map tags each of its shoves, and both map and planet show where the
+other boulder would land. On the planet that's a ghost with the cell's name, which hangs over the
+horizon if the cell is round the back. The planet turns to a shove as it's made, and to one that's
+pointed at on the map or by a hint.
 
 The game is kept in the browser from its first push, even through a crash. Every tab shows the same
 game, and a hidden one is silent. With reduced motion, the planet doesn't spin, and the picture cuts
@@ -62,8 +68,13 @@ one with the fewest pushes, however much ice those boil off.
 - Every seed deals a game, with seven boulders a side and a total of 184. Each boulder has a twin of
   the other side and the same weight, as far from the axis.
 - A push is accepted exactly when it's that side's turn and top boulder, and the cell is adjacent and
-  not full. It moves that one boulder, and changes the total by its weight times the change in
-  distance, less the ice that boils off.
+  either isn't full or has a boulder to shove.
+- A push is a shove exactly when Rough's first rule says so, and never under Classic. A shove moves
+  just two boulders, each to a neighboring cell, and any other push moves just one.
+- No push moves a pinned boulder. The only one that it can displace is the other side's, and lighter.
+- A push changes the total by each moved weight times its change in distance, less the ice that boils
+  off. That's 1, or under Rough 2 if the total was below 100, and never more than is left.
+- A game keeps the rules that it was dealt with, through every turn, a playing back and Undo.
 - The spin comes from the ice plus each weight times its distance. That total lies within its band,
   and a lower one never spins slower.
 - A wave removes just the piles that were over the limit before any of them left. Waves follow one
@@ -72,7 +83,7 @@ one with the fewest pushes, however much ice those boil off.
 - A pile that flies off is further out than any that holds, unless it's loose and that one is a stack.
 - Play goes on exactly while both sides have three aboard. A winner had three after a wave that left
   the other side with fewer, and a draw needs one wave to have put both out.
-- No turn adds a boulder. Each uses up one of the ice, and a game is over by the time that's gone, so
+- No turn adds a boulder. Each uses up some of the ice, and a game is over by the time that's gone, so
   none goes on forever.
 - The side to push always has a push, and its list of pushes has just those that are allowed. The
   sides alternate, and one is skipped exactly when it has no push.
@@ -81,29 +92,34 @@ one with the fewest pushes, however much ice those boil off.
 - Its push scores as well as the best that trying everything to the same depth would find, with every
   wave followed to its end.
 - Within its depth, it takes the quickest win that it can force, avoids a forced loss if it can, and
-  otherwise puts the loss off for longest.
+  otherwise puts the loss off for longest. Both are counted in pushes, under either set of rules.
 - A game's record reads back from its JSON, and plays back to the same game with the same turns. A
   record with an impossible push is played up to that push, and none makes the playing back panic.
 - Undo gives back exactly the position before a person's last push, so it never hands the turn to
   the page. If no person has pushed, it changes nothing.
 
-The proofs stop at the page's state and views. They take the grid's distances and neighbors, the
-bands' numbers, the sum that counts a side's boulders and the search's scores for unfinished games as
-given. The search is proved not to panic, unless it runs out of stack, but not how long it takes.
+The proofs stop at the page's state and views. They take the grid's distances, neighbors and straight
+lines, the bands' numbers, the sum that counts a side's boulders and the search's scores for
+unfinished games as given. The search is proved not to panic, unless it runs out of stack, but not
+how long it takes.
 
 ## What's only tested
 
-- The numbers themselves: the distances, which cells are neighbors and the limits. Random games are
-  compared with a separate, plain model, in their pushes, boulders, turns and winner, and in which
-  boulders a forecast marks.
-- That the chosen side pushes first, and that an old save opens on the same deal.
+- The numbers themselves: the distances, which cells are neighbors, which is beyond and the limits.
+  Random games under both sets of rules are compared with a separate, plain model, in their pushes,
+  shoves, boulders, ice, turns and winner, and in which boulders a forecast marks.
+- That the chosen side pushes first, and that an old save opens on the same deal, as Classic. One
+  whole Classic game between two Comets is checked against the version before Rough.
+- That Comet beats Pebble. The rest was measured by hand. Under Rough, in wins, losses and draws,
+  Comet went 142-44-14 against Pebble, and Haumea 25-4-1 against Pebble and 39-16-5 against Comet.
+  Haumea's slowest search, of 190 positions, took about 1.5 seconds as JavaScript.
 - How the search scores an unfinished game, including boulders of its own that a later wave would take.
 - That the page searches when it's its turn, to its rival's depth, or four pushes ahead for a hint.
 - That it plays on if its worker fails, or hasn't started in five seconds, and that a game outlasts
   a crash. The tests use stand-ins, and the real failures have been tried only by hand.
 - All that the page shows and does: the map, gauge, forecasts, pointer, keys and hints, when it saves
-  and undoes, two tabs on one game, and keeping the planet still for reduced motion. The canvas is
-  checked at a few pixels and by its geometry. The sounds aren't tested.
+  and undoes, two tabs on one game, the layout on a phone, and keeping the planet still for reduced
+  motion. The canvas is checked at a few pixels and by its geometry. The sounds aren't tested.
 
 ## The code
 
@@ -111,7 +127,7 @@ It's all in site/src.
 
 | Files | What they have |
 |-|-|
-| grid, spin, pile, planet, game, ending, gridlock | The rules and their claims |
+| rule_set, grid, spin, pile, planet, game, ending, gridlock | The rules and their claims |
 | opening, bout, rival, search | The deal, a game's record, and the page's play |
 | proofs/ | Lemmas for the search's claims |
 | play, background | The page's state, and its worker |
