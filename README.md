@@ -3,7 +3,7 @@
 A strategy game on a dwarf planet, drawn on a 2D canvas. Push your boulders toward the poles and the
 planet spins faster, stretches, and flings off whatever is left near its tips. The last side with
 three boulders aboard wins. Play the page, at one of three strengths, or a friend at the same screen,
-by Classic or Rough rules.
+by Classic or Rough rules, and with a head start for Gold if the sides are unequal.
 
 Click a boulder and then a lit cell, on the planet or on the flat map. Each lit cell on the map shows
 the total that the push would end on, and the boulders that each side would lose. Drag the planet to
@@ -25,6 +25,13 @@ straight to each pick, push and wave.
     stet release        # writes the site to site/dist
 
 It's written in Stet, whose pages are experimental. It has been tried only in Chromium.
+
+## Questions for the owner
+
+- **Is 96 ice right for Two boulders?** With the usual 90, that deal would total 169, which is
+  Turning, and the 1 on each tip would be over the limit before anyone had pushed. One of those is
+  Gold's. Gold has to keep all seven where they were, and nothing may be over the limit between
+  turns, so that deal gets the least extra ice that makes it Drifting.
 
 ## The rules
 
@@ -62,6 +69,21 @@ A first visit gets Rough, and a game that was saved before there was a choice is
 game's dialog starts on the present game's rules, and Play again keeps them. They stay with a game
 through a reload, Undo and a second tab. Rivals and hints play by them, and the quickest win is the
 one with the fewest pushes, however much ice those boil off.
+
+**A head start for Gold** goes with any rival, either set of rules and either side pushing first.
+
+| Head start | Teal starts without | Ice | Total |
+|-|-|-|-|
+| None | | 90 | 184 |
+| One boulder | its 3 | 90 | 175 |
+| Two boulders | its 3, and the 2 that's nearest the axis | 96 | 175 |
+
+Gold keeps all seven, and each boulder that's left starts where it would have. The missing ones were
+never there, so they don't show as lost, beside Teal's score or in orbit. Pushes, waves and winning
+are the same, and a side is still out below three.
+
+A first visit has None, and so has a game that was saved before there was a choice. A head start is
+kept just as the rules are, and the page names it beside them.
 
 ## What's proved
 
