@@ -1,5 +1,6 @@
 import random
 import ./grid
+import ./head_start { HeadStart }
 import ./opening
 import ./rule_set { RuleSet }
 import ./sketches { cell_named, game_of, push_of, sketch, turn_of }
@@ -106,6 +107,22 @@ test "a side whose only pushes are shoves doesn't miss its turn" {
   expect turn_of(game_of(piles, 60), "S-A5").after.mover() == :gold
 }
 
+test "with One boulder, the first push inward flings off both tips" {
+  game = opening.deal(1, :gold, each(RuleSet.classic, RuleSet.rough), head_start: :one_boulder)
+  turn = turn_of(game, "A2-A1")
+  expect turn.waves.map(wave => sketch(wave.flung)) == ["B3:t1 E3:g1"]
+  after = turn.after.planet
+  expect (after.total(), after.aboard(:gold), after.aboard(:teal)) == (156, 6, 5)
+}
+
+test "with One boulder, a push still shoves under Rough, and stacks under Classic" {
+  shove = turn_of(opening.deal(1, :gold, :rough, head_start: :one_boulder), "A2-B2")
+  expect ["B2", "C2"].map(name => pile_after(shove, name)) == ["B2:g3", "C2:g2t2"]
+  expect shove.after.planet.total() == 175 and shove.waves.is_empty()
+  stack = turn_of(opening.deal(1, :gold, :classic, head_start: :one_boulder), "A2-B2")
+  expect pile_after(stack, "B2") == "B2:t2g3" and stack.after.planet.total() == 177
+}
+
 // A plain model of the rules, which shares no code with the real ones. A rock's level is 1 if it's
 // the top of a stack.
 data Rock { id: Int, side: Side, weight: Int, cell: Int, level: Int }
@@ -126,6 +143,20 @@ fn model_beyond(push: Push) -> Int {
   around = model_neighbors(push.to)
   came = around.find(push.from) else panic("a push is between neighbors")
   around[if around.size == 6 { (came + 3) % 6 } else { 3 - came }]
+}
+
+fn Model.give(edit self, head_start: HeadStart) {
+  if head_start != :even {
+    @rocks.retain(rock => rock.side == :gold or rock.weight != 3)
+  }
+
+  if head_start == :two_boulders {
+    twos = @rocks.filter(rock => rock.side == :teal and rock.weight == 2)
+    nearest = twos.min_by(rock => model_distance(rock.cell))
+    @rocks.retain(rock => rock != nearest)
+  }
+
+  while @total() < 175 { @ice += 1 }
 }
 
 fn Model.height(self, cell: Int) -> Int { @rocks.count(rock => rock.cell == cell) }
@@ -203,16 +234,25 @@ fn model_of(game: Game) -> Model {
 
 // Plays a random game beside the model, and returns its turns. A turn is hardly ever missed unless
 // Gold pins whenever it can.
-fn play_beside_model(seed: Int, first: Side, gold_pins: Bool, rules: RuleSet) -> List<Turn> {
+fn play_beside_model(
+  seed: Int,
+  first: Side,
+  gold_pins: Bool,
+  rules: RuleSet,
+  head_start: HeadStart = :even,
+) -> List<Turn> {
   every_push = grid.cells.flat_map(from => grid.cells.map(to => Push { from, to }))
-  var rng = random.new(seed), game = opening.deal(seed, first, rules), turns = List<Turn>()
+  var rng = random.new(seed), turns = List<Turn>()
+  var game = opening.deal(seed, first, rules, head_start: head_start)
   var model = Model {
-    rocks: model_of(game).rocks,
+    rocks: model_of(opening.deal(seed, first, rules)).rocks,
     ice: 90,
     standing: :to_push(first),
     is_rough: rules == :rough,
   }
 
+  model.give(head_start)
+  expect model_of(game) == model
   while game.mover() is some(side) {
     pushes = game.pushes()
     expect pushes == model.pushes(side)
@@ -245,6 +285,16 @@ test "random games match a plain model in their pushes, boulders, turns and winn
   for rules in RuleSet.all {
     expect play_beside_model(seed, first, gold_pins, rules).size <= 90
   }
+}
+
+test "so do random games with a head start" (
+  seed: Int,
+  first: Side,
+  gold_pins: Bool,
+  rules: RuleSet,
+) {
+  expect play_beside_model(seed, first, gold_pins, rules, head_start: :one_boulder).size <= 90
+  expect play_beside_model(seed, first, gold_pins, rules, head_start: :two_boulders).size <= 96
 }
 
 test "the model agrees on a missed turn, and on each kind of ending" {

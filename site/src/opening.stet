@@ -1,38 +1,58 @@
 // Lays out a new planet. Each boulder has a twin of the other side straight through the center, so
-// neither side starts with better ground.
+// neither side starts with better ground. A head start then takes off some of Teal's.
 import random
 import ./game { Game }
 import ./grid { Cell }
+import ./head_start { HeadStart }
 import ./pile { Boulder, Pile, Side, Weight }
 import ./planet { Patch, Planet }
 import ./rule_set { RuleSet }
 
 pub const first_ice = 90
 
-// Each of a side's boulders has a weight, and a distance from the axis at which it starts.
+// Each of a side's boulders has a weight, and a distance from the axis at which it starts. A head
+// start takes Teal's from the end.
 const lineup: List<(Weight, Int)> = [(1, 6), (1, 5), (1, 5), (2, 4), (2, 4), (2, 3), (3, 3)]
 
 const bare_ground = grid.cells.map(cell => Patch { cell })
 
-// Every game is played with the same boulders.
-pub fn boulders_of(side: Side) -> List<Boulder> {
-  List.filled_by(lineup.size, number => {
+// The boulders that a side starts with.
+pub fn boulders_of(side: Side, head_start: HeadStart) -> List<Boulder> {
+  missing = if side == :teal { head_start.missing } else { 0 }
+  List.filled_by(lineup.size - missing, number => {
     Boulder { id: Int(side) * lineup.size + number, side, weight: lineup[number].0 }
   })
 }
 
-pub fn deal(seed: Int, first: Side, rules: RuleSet) -> Game {
+// Without two boulders, the usual ice would leave a total of 169, at which both tips fly off, and
+// one of those is Gold's. So that deal has just enough more to start in the first band.
+fn ice_for(head_start: HeadStart) -> Size {
+  if head_start == :two_boulders { first_ice + 6 } else { first_ice }
+}
+
+pub fn deal(seed: Int, first: Side, rules: RuleSet, head_start: HeadStart = :even) -> Game {
   claim terminates
   claim never panics
-  claim result.planet.total() == 184 and result.planet.rules == rules
-  claim every side: Side { result.planet.aboard(side) == 7 }
-  claim is_mirrored(result.planet.patches)
+  claim result.planet.rules == rules
+  claim result.planet.total() == if head_start == :even { 184 } else { 175 }
+  claim result.planet.aboard(:gold) == 7 and result.planet.aboard(:teal) == 7 - head_start.missing
+  claim if head_start == :even { is_mirrored(result.planet.patches) }
 
-  patches = lay_out(seed)
-  planet = Planet.of(patches.map(patch => patch.pile), first_ice, rules)
+  // The boulders come off only after the layout, since a free cell would change its later draws.
+  var patches = lay_out(seed)
+  for boulder in boulders_of(:teal, :even)[lineup.size - head_start.missing..] {
+    take_off(edit patches, boulder)
+  }
+
+  planet = Planet.of(patches.map(patch => patch.pile), ice_for(head_start), rules)
     else panic("the lineup makes a full load")
   prove planet.patches == patches
   Game.of(planet, first) else panic("the lineup holds in the first band")
+}
+
+fn take_off(edit patches: List<Patch>, boulder: Boulder) {
+  cell = patches.find_where(patch => patch.pile == :loose(boulder)) else panic("it was laid out")
+  patches[cell].pile = :empty
 }
 
 // The patches are in order, and each boulder has its twin on the opposite cell.
@@ -120,6 +140,6 @@ fn place_twins(edit patches: List<Patch>, cell: Cell, number: Int) {
       == (old patches).count(patch => is_free(patch, ring)) - 2 * Int(ring == grid.distance(cell))
   }
 
-  patches[cell].pile = :loose(boulders_of(:gold)[number])
-  patches[grid.opposite(cell)].pile = :loose(boulders_of(:teal)[number])
+  patches[cell].pile = :loose(boulders_of(:gold, :even)[number])
+  patches[grid.opposite(cell)].pile = :loose(boulders_of(:teal, :even)[number])
 }

@@ -32,7 +32,7 @@ view Score(side: Side) {
       <span>"{@aboard} aboard"</span>
     </p>
     <div class="pips">
-      for number in 0..opening.boulders_of(side).size {
+      for number in 0..opening.boulders_of(side, :even).size {
         <span class="stone {side.name}" class.gone={number >= @aboard}></span>
       }
     </div>

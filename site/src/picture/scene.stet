@@ -24,7 +24,9 @@ pub data Scene {
   orbit: F64 = 0.0,
   tilt: F64 = resting_tilt,
   stretch: F64 = 0.0,
-  rocks: List<Rock> = Side.all.flat_map(opening.boulders_of).map(boulder => Rock.in_ring(boulder)),
+  rocks: List<Rock> = Side.all
+    .flat_map(side => opening.boulders_of(side, :even))
+    .map(boulder => Rock.in_ring(boulder)),
 }
 
 // A boulder as it appears on the canvas. One that's near is painted over the planet.

@@ -1,0 +1,6 @@
+// The odds that Teal can give. `missing` is how many of its boulders it starts without.
+pub table HeadStart | title: Str     | missing: Int | blurb: Str {
+  even              | "None"         | 0            | "Each side starts with seven boulders."
+  one_boulder       | "One boulder"  | 1            | "Teal starts without its 3."
+  two_boulders      | "Two boulders" | 2            | "Teal starts without its 3 and its innermost 2. A little more ice keeps the tips from flying."
+}
