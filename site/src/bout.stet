@@ -1,18 +1,21 @@
 // One game from its deal to the present, and the record from which it can be played back.
 import json { Json }
 import ./game { Game, Turn }
+import ./head_start { HeadStart }
 import ./opening
 import ./pile { Side }
 import ./planet { Push }
 import ./rival { Rival }
 import ./rule_set { RuleSet }
 
-// A save that names no rules is from before there was a choice, so their default has to be Classic.
+// A save that names no rules or no head start is from before there was that choice, so the defaults
+// have to be Classic and none.
 pub data Setup {
   seed: Int = 0,
   rival: Rival = :comet,
   first: Side = :gold,
   rules: RuleSet = :classic,
+  head_start: HeadStart = :even,
 }
 
 // Only the pushes are saved, so a game that's loaded has been through the rules again.
@@ -30,14 +33,15 @@ spec fn position(setup: Setup, turns: [Turn], count: Int) -> Game {
   require 0 <= count <= turns.size
 
   if count == 0 {
-    opening.deal(setup.seed, setup.first, setup.rules)
+    opening.deal(setup.seed, setup.first, setup.rules, head_start: setup.head_start)
   } else {
     turns[count - 1].after
   }
 }
 
 pub fn Bout.new(setup: Setup) -> Bout {
-  Bout { setup, turns: [], game: opening.deal(setup.seed, setup.first, setup.rules) }
+  game = opening.deal(setup.seed, setup.first, setup.rules, head_start: setup.head_start)
+  Bout { setup, turns: [], game }
 }
 
 // Stops at the first push that isn't allowed.

@@ -1,6 +1,7 @@
 // The ways to start another game.
 import icons { Icon }
 import widgets/dialog
+import ./head_start { HeadStart }
 import ./pile { Side }
 import ./play
 import ./rival { Rival }
@@ -10,10 +11,11 @@ import ./words
 pub view NewGameDialog(on.close) {
   var chosen = play.bout.setup.rival
   var rules = play.bout.setup.rules
+  var head_start = play.bout.setup.head_start
   var teal_starts = play.bout.setup.first == :teal
 
   fn start() {
-    play.start(@chosen, if @teal_starts { Side.teal } else { Side.gold }, @rules)
+    play.start(@chosen, if @teal_starts { Side.teal } else { Side.gold }, @rules, @head_start)
     on.close()
   }
 
@@ -42,6 +44,18 @@ pub view NewGameDialog(on.close) {
             blurb={choice.blurb}
             checked={choice == @rules}
             on.change={@rules = choice}
+          />
+        }
+      </fieldset>
+      <fieldset>
+        <legend>"Head start for Gold"</legend>
+        for choice in HeadStart.all {
+          <Choice
+            name="head-start"
+            title={choice.title}
+            blurb={choice.blurb}
+            checked={choice == @head_start}
+            on.change={@head_start = choice}
           />
         }
       </fieldset>
@@ -75,7 +89,10 @@ pub view Ending() {
       <span class="crown {side.name}"><Icon name={icons.crown}/></span>
     }
     <p>{reason}</p>
-    <button class="primary" on.click={play.start(setup.rival, setup.first, setup.rules)}>
+    <button
+      class="primary"
+      on.click={play.start(setup.rival, setup.first, setup.rules, setup.head_start)}
+    >
       "Play again"
     </button>
   </div>

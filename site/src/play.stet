@@ -5,6 +5,7 @@ import ./background { Background }
 import ./bout { Bout, Record, Setup }
 import ./game { Turn }
 import ./grid { Cell }
+import ./head_start { HeadStart }
 import ./pile { Boulder, Side }
 import ./planet { Planet, Push, Wave }
 import ./rival { Rival }
@@ -131,8 +132,8 @@ pub fn undo() {
   save()
 }
 
-pub fn start(rival: Rival, first: Side, rules: RuleSet) {
-  show(Bout(Setup { seed: new_seed(), rival, first, rules }))
+pub fn start(rival: Rival, first: Side, rules: RuleSet, head_start: HeadStart) {
+  show(Bout(Setup { seed: new_seed(), rival, first, rules, head_start }))
   save()
 }
 

@@ -32,7 +32,7 @@ view Score(side: Side) {
       <span>"{@aboard} aboard"</span>
     </p>
     <div class="pips">
-      for number in 0..opening.boulders_of(side, :even).size {
+      for number in 0..opening.boulders_of(side, play.bout.setup.head_start).size {
         <span class="stone {side.name}" class.gone={number >= @aboard}></span>
       }
     </div>

@@ -7,6 +7,7 @@
 import json
 import test_tabs { BrowserTab, css, open_blank_tab, wait }
 import ./bout { Record, Setup }
+import ./head_start { HeadStart }
 import ./rival { Rival }
 import ./rule_set { RuleSet }
 import ./sketches { cell_named, push_of }
@@ -15,16 +16,18 @@ import ./sketches { cell_named, push_of }
 pub const crossroads = "E2-E1 A3-B3 C2-C3 B2-A2 E1-N D4-D3 F3-F4 A2-F2 A2-A1 F2-A2 N-D1"
 
 // A saved game that has these pushes, such as "A2-A1 D4-D5".
-pub fn record_of(pushes: Str, rival: Rival, rules: RuleSet = :classic) -> Record {
-  Record { setup: Setup { seed: 1, rival, rules }, pushes: pushes.words().list().map(push_of) }
+pub fn record_of(pushes: Str, rival: Rival, rules: RuleSet = :classic, head_start: HeadStart = :even) -> Record {
+  setup = Setup { seed: 1, rival, rules, head_start }
+  Record { setup, pushes: pushes.words().list().map(push_of) }
 }
 
 pub fn open_game(
   pushes: Str = "",
   rival: Rival = :friend,
   rules: RuleSet = :classic,
+  head_start: HeadStart = :even,
 ) -> BrowserTab {
-  open_saved(json.encode(record_of(pushes, rival, rules: rules)))
+  open_saved(json.encode(record_of(pushes, rival, rules: rules, head_start: head_start)))
 }
 
 // This saves where earlier versions did, since a blank tab can't write to `:unsent`.
