@@ -1,8 +1,11 @@
 import random
 import test_tabs { BrowserTab, TestColor, becomes_true, css, wait }
+import ./bout { Bout }
+import ./head_start { HeadStart }
 import ./rule_set { RuleSet }
 import ./visits {
-  advice_on, forecast_on, headline, listing_foreseen, open_game, past, square, start_push,
+  advice_on, forecast_on, headline, listing_foreseen, open_game, past, record_of, square,
+  start_push,
 }
 
 with test_tabs
@@ -221,4 +224,28 @@ test "a pinned boulder that would fly off has a cross that can be seen" {
   tab.hover(square("E2"))
   wait(500ms)
   expect color(tab, 7.0, 57.0) == cross
+}
+
+test "a boulder that's lost is in orbit, and one that was never dealt isn't" {
+  (head_start, missing) = each((HeadStart.one_boulder, 1), (HeadStart.two_boulders, 2))
+
+  // Teal loses a 1, whose orbit is behind the planet, and then the 2 that would cover part of the
+  // ring.
+  pushes = "E3-E2 B2-B3"
+  tab = open_game(pushes: pushes, head_start: head_start)
+  tab.set_reduced_motion(true)
+  tab.reload()
+  wait(1s)
+
+  // This scene has all fourteen, so it shows where the missing ones would be.
+  planet = Bout.replay(record_of(pushes, :friend, head_start: head_start)).game.planet
+  var full = Scene { is_calm: true }
+  full.advance(0.1, planet)
+  box = tab.bounding_box(css("canvas"))
+  globe = full.globe(box.width, box.height)
+  in_ring = full.sprites(globe, planet)
+    .filter(it => it.cell is none and not it.is_behind(globe))
+    .sorted_by(it => it.boulder.id)
+  expect in_ring.map(it => is_teal(tab.color_at(css("canvas"), it.at.x, it.at.y)))
+    == [true] + List.filled(missing, false)
 }

@@ -16,7 +16,12 @@ import ./sketches { cell_named, push_of }
 pub const crossroads = "E2-E1 A3-B3 C2-C3 B2-A2 E1-N D4-D3 F3-F4 A2-F2 A2-A1 F2-A2 N-D1"
 
 // A saved game that has these pushes, such as "A2-A1 D4-D5".
-pub fn record_of(pushes: Str, rival: Rival, rules: RuleSet = :classic, head_start: HeadStart = :even) -> Record {
+pub fn record_of(
+  pushes: Str,
+  rival: Rival,
+  rules: RuleSet = :classic,
+  head_start: HeadStart = :even,
+) -> Record {
   setup = Setup { seed: 1, rival, rules, head_start }
   Record { setup, pushes: pushes.words().list().map(push_of) }
 }

@@ -2,6 +2,7 @@
 // it's shown, so it can't fall out of step with the game.
 import math { pi, tau }
 import ../grid { Cell }
+import ../head_start { HeadStart }
 import ../opening
 import ../pile { Boulder, Side }
 import ../planet { Planet, Shove }
@@ -24,9 +25,19 @@ pub data Scene {
   orbit: F64 = 0.0,
   tilt: F64 = resting_tilt,
   stretch: F64 = 0.0,
-  rocks: List<Rock> = Side.all
-    .flat_map(side => opening.boulders_of(side, :even))
-    .map(boulder => Rock.in_ring(boulder)),
+  rocks: List<Rock> = rocks_for(:even, []),
+}
+
+// A boulder that's already in the picture stays where it is, and any other comes from the ring.
+fn rocks_for(head_start: HeadStart, present: [Rock]) -> List<Rock> {
+  Side.all
+    .flat_map(side => opening.boulders_of(side, head_start))
+    .map(boulder => present.first_where(rock => rock.boulder == boulder) else Rock.in_ring(boulder))
+}
+
+// The planet can't tell a boulder that was never dealt from one that has flown off to the ring.
+pub fn Scene.set_head_start(edit self, head_start: HeadStart) {
+  @rocks = rocks_for(head_start, @rocks)
 }
 
 // A boulder as it appears on the canvas. One that's near is painted over the planet.

@@ -34,6 +34,25 @@ test "boulders come to rest on their cells, or in the ring, and come back for a 
   }
 }
 
+test "a boulder that was never dealt isn't in the picture, whatever game came before" (
+  seed: Int,
+  head_starts: List<HeadStart>,
+) {
+  var scene = Scene { is_calm: true }
+  for head_start in head_starts {
+    planet = opening.deal(seed, :gold, :classic, head_start: head_start).planet
+    scene.set_head_start(head_start)
+    scene.advance(0.1, planet)
+    sprites = scene.sprites(scene.globe(800.0, 500.0), planet)
+    expect sprites.size == 14 - Int(head_start) and sprites.all(sprite => sprite.cell is not none)
+
+    // The page sets it for each frame, which mustn't disturb a boulder.
+    before = scene.rocks
+    scene.set_head_start(head_start)
+    expect scene.rocks == before
+  }
+}
+
 test "a faster band turns faster and stretches further" {
   var slow = Scene {}, fast = Scene {}
   run(edit slow, opening.deal(1, :gold, :classic).planet)
