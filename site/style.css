@@ -32,7 +32,8 @@ main dialog { background: #1a1640; border-color: var(--line) }
 main :is(.tools, footer) button:not(.primary, .ghost, .plain) { background: #352e6b }
 main :is(.tools, footer) button:not(.primary, .plain, :disabled):hover { background: #453c88 }
 h1 { font-size: 1.55rem; font-weight: 600; color: #f3ecd9 }
-.rule-set { margin-inline-end: auto }
+.terms { display: flex; gap: 0.4rem; margin-inline-end: auto }
+.head-start { background: #fbbd3726; color: #fbbd37 }
 .tools { display: flex; gap: 0.25rem }
 aside { grid-area: aside; display: flex; flex-direction: column; gap: 0.6rem }
 
@@ -99,6 +100,12 @@ aside { grid-area: aside; display: flex; flex-direction: column; gap: 0.6rem }
   :root { --tools-height: 44px }
 }
 
+/* A head start goes under the rules' name, in the same height, so that the header gains no row. */
+@media (max-width: 1000px) {
+  .terms:has(.head-start) { flex-direction: column; gap: 0 }
+  .terms:has(.head-start) .badge { min-height: 0; padding: 0; background: none; font-size: 0.65rem; line-height: 1 }
+}
+
 /* On an upright phone, the planet gets the height that the map and the forecast leave. */
 @media (max-width: 560px) {
   main {
@@ -109,7 +116,7 @@ aside { grid-area: aside; display: flex; flex-direction: column; gap: 0.6rem }
 
   main > header { justify-content: center; gap: 0.1rem 0.5rem }
   h1 { font-size: min(1.25rem, 5.2vw) }
-  .rule-set { margin-inline-end: 0 }
+  .terms { margin-inline-end: 0 }
   aside { gap: 0.3rem }
   .tools { width: 100%; justify-content: space-between; gap: 0 }
   .tools button { padding-inline: 0.45rem; gap: 0.25rem; font-size: 0.8rem }

@@ -44,7 +44,7 @@ view Page() {
   <main class="dark" on.keydown={press_key(event)}>
     <header>
       <h1>"King of the Spinning Egg"</h1>
-      <p class="badge primary rule-set">"{play.bout.setup.rules.title} rules"</p>
+      <Terms/>
       <Toolbar/>
     </header>
     <Scores/>
@@ -66,6 +66,17 @@ view Page() {
       </RulesDialog>
     }
   </main>
+}
+
+view Terms() {
+  live setup = play.bout.setup
+
+  <div class="terms">
+    <p class="badge primary rule-set">"{@setup.rules.title} rules"</p>
+    if @setup.head_start != :even {
+      <p class="badge head-start">"Head start: {@setup.head_start.title.lower_ascii()}"</p>
+    }
+  </div>
 }
 
 view Toolbar() {

@@ -1,6 +1,7 @@
 import json
 import random
 import test_tabs { becomes_true, css, open_blank_tab, open_tab, wait }
+import ./head_start { HeadStart }
 import ./rule_set { RuleSet }
 import ./visits {
   crossroads, forecast_on, headline, make_pushes, open_game, open_saved, past, record_of, rules_on,
@@ -252,19 +253,21 @@ test "the page fits a small phone" {
 }
 
 test "a phone shows the planet, the whole map and the forecast together, either way up" {
-  set_time_limit(180s)
+  set_time_limit(300s)
   (width, height) = each((390, 800), (844, 390))
   tab = open_blank_tab()
   if each(false, true) { tab.add_touch_screen() }
   rules = each(RuleSet.classic, RuleSet.rough)
-  tab.store(:local, "game", json.encode(record_of("", :haumea, rules: rules)))
+  head_start = each(HeadStart.even, HeadStart.two_boulders)
+  record = record_of("", :haumea, rules: rules, head_start: head_start)
+  tab.store(:local, "game", json.encode(record))
   tab.set_frame_rate(4)
   tab.resize(width, height)
   tab.visit("/")
   tab.click(square("A2"))
   tab.focus(square("B2"))
   expect forecast_on(tab) == "A2 → B2" and not tab.overflows_horizontally(css("html"))
-  boxes = tab.bounding_boxes(css("canvas, .chart, .advice, .gauge, .rule-set"))
+  boxes = tab.bounding_boxes(css("canvas, .chart, .advice, .gauge, .terms"))
   for number, box in boxes {
     expect box.y >= 0.0 and box.y + box.height <= F64(height)
     expect not boxes[..number].any(other => other.overlaps(box))
@@ -311,4 +314,11 @@ test "How to play explains both sets of rules" {
   expect tab.texts(css(".rules h3")).starts_with(["Classic", "Rough"])
   expect tab.has_text(css(".rules"), "knocks it to the cell beyond")
   expect tab.has_text(css(".rules"), "below 100 boils off 2 ice")
+}
+
+test "How to play explains a head start" {
+  tab = open_game()
+  tab.click("Rules")
+  expect tab.has_text(css(".rules"), "With One boulder, Teal starts without its 3.")
+  expect tab.has_text(css(".rules"), "also without the 2 that’s nearest the axis")
 }

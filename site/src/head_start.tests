@@ -5,6 +5,8 @@ with test_tabs
 
 fn total_on(tab: BrowserTab) -> Text { tab.texts(css(".total")).join("") }
 
+fn terms_on(tab: BrowserTab) -> List<Text> { tab.texts(css(".terms p")) }
+
 // Gives the title of the head start that the dialog opens on.
 fn chosen_in_dialog(tab: BrowserTab) -> Text {
   tab.click("New game")
@@ -48,12 +50,14 @@ test "a head start outlasts a reload, shows in a second tab, and is there after 
     expect ["B3", "E3"].all(name => it.name_of(square(name)).ends_with("empty"))
     expect total_on(it) == "Total 160 = boulders 71 + ice 89"
     expect chosen_in_dialog(it) == "One boulder"
+    expect terms_on(it) == ["Classic rules", "Head start: one boulder"]
   }
 
   other.click("Undo")
   for it in [tab, other] {
     expect it.texts(css(".square")) == dealt and it.name_of(square("D4")) == "D4, distance 3, empty"
     expect total_on(it) == "Total 175 = boulders 85 + ice 90" and it.count(css(".gone")) == 0
+    expect terms_on(it) == ["Classic rules", "Head start: one boulder"]
   }
 }
 
@@ -62,6 +66,7 @@ test "a first visit and an old save have no head start" {
   tab = open_saved(`{"setup":{"seed":1,"rival":"friend","rules":"rough"},"pushes":[]}`)
   expect tab.name_of(square("D4")) == "D4, distance 3, teal 3"
   expect total_on(tab) == "Total 184 = boulders 94 + ice 90" and chosen_in_dialog(tab) == "None"
+  expect terms_on(tab) == ["Rough rules"]
 }
 
 test "the dialog starts a game with each head start, and then opens on it" {
@@ -86,6 +91,18 @@ test "the page gives a head start too, and can push first" {
   }
 
   expect scores(tab) == "You 7 aboard, Comet 5 aboard" and headline(tab) == "Comet is thinking…"
+  expect terms_on(tab) == ["Rough rules", "Head start: two boulders"]
   expect becomes_true(10s, () => headline(tab) == "Your push")
   expect past(tab).size == 1 and past(tab)[0].starts_with("Comet ")
+}
+
+test "naming a head start takes no room from the map, even on a small phone" {
+  set_time_limit(120s)
+  (width, height) = each((340, 700), (667, 375))
+  tab = open_game()
+  tab.resize(width, height)
+  top = tab.bounding_box(css(".chart")).y
+  for control in ["New game", "Two boulders", "Start"] { tab.click(control) }
+  expect tab.is_visible("Head start: two boulders") and not tab.overflows_horizontally(css("html"))
+  expect tab.bounding_box(css(".chart")).y <= top
 }

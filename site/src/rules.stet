@@ -54,6 +54,13 @@ pub view RulesDialog(on.close, children: view()) {
         "A push that starts with the total below {fast_boil_total} boils off 2 ice."
       </Rule>
     </ol>
+    <h3>"Head start"</h3>
+    <p>
+      "For a closer game, give Gold a head start when you start a new one. With One boulder, Teal "
+      "starts without its 3. With Two boulders, it’s also without the 2 that’s nearest the axis, and "
+      "there’s a little more ice, so that nothing is over the limit before the first push. Gold keeps "
+      "all seven, and a side is still out below three."
+    </p>
     <details>
       <summary>"Keyboard"</summary>
       <p>"On the map, the arrow keys move, Enter picks or pushes, and Escape lets go."</p>
