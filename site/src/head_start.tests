@@ -1,4 +1,4 @@
-import test_tabs { BrowserTab, becomes_true, css, open_tab, role, wait }
+import test_tabs { BrowserTab, becomes_true, css, open_blank_tab, open_tab, role, wait }
 import ./visits { headline, open_game, open_saved, past, scores, square, start_push }
 
 with test_tabs
@@ -105,4 +105,20 @@ test "naming a head start takes no room from the map, even on a small phone" {
   for control in ["New game", "Two boulders", "Start"] { tab.click(control) }
   expect tab.is_visible("Head start: two boulders") and not tab.overflows_horizontally(css("html"))
   expect tab.bounding_box(css(".chart")).y <= top
+}
+
+test "the dialog explains the head start that's chosen, and has Start in view on a phone" {
+  set_time_limit(120s)
+  tab = open_blank_tab()
+  tab.add_touch_screen()
+  tab.set_frame_rate(4)
+  tab.resize(390, 800)
+  tab.visit("/")
+  tab.click("New game")
+  for choice in HeadStart.all {
+    tab.click(choice.title)
+    expect tab.texts(css(".odds-blurb")) == [choice.blurb]
+    (frame, footer) = (tab.bounding_box(css("dialog")), tab.bounding_box(css("dialog footer")))
+    expect footer.y + footer.height <= frame.y + frame.height <= 800.0
+  }
 }

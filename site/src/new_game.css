@@ -18,6 +18,12 @@
 
 @media (max-width: 560px), (max-height: 500px) {
   .ending { gap: 0.5rem; padding: 0.4rem 0.6rem; font-size: 0.8rem }
+  fieldset { font-size: 0.875rem }
 }
 
 label strong { display: block }
+
+/* These share a row, so that Start stays in view. The blurb's height keeps them still under a finger. */
+.odds { display: flex; flex-wrap: wrap; justify-content: space-between; gap: 0.3rem 0.5rem }
+.odds label { display: flex; align-items: center; gap: 0.35rem }
+.odds-blurb { min-height: 2lh }

@@ -49,15 +49,20 @@ pub view NewGameDialog(on.close) {
       </fieldset>
       <fieldset>
         <legend>"Head start for Gold"</legend>
-        for choice in HeadStart.all {
-          <Choice
-            name="head-start"
-            title={choice.title}
-            blurb={choice.blurb}
-            checked={choice == @head_start}
-            on.change={@head_start = choice}
-          />
-        }
+        <div class="odds">
+          for choice in HeadStart.all {
+            <label>
+              <input
+                type="radio"
+                name="head-start"
+                checked={choice == @head_start}
+                on.change={@head_start = choice}
+              />
+              <strong>{choice.title}</strong>
+            </label>
+          }
+        </div>
+        <p class="muted odds-blurb" aria-live="polite">{@head_start.blurb}</p>
       </fieldset>
       <label>
         <input type="checkbox" role="switch" checked={edit @teal_starts}/> "Teal pushes first"
