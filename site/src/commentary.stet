@@ -3,13 +3,13 @@ import ./play
 import ./words
 
 live advice = if play.preview is some(turn) {
-  words.forecast(turn)
+  words.forecast(turn, play.bout.setup.rival)
 } else if play.selected is not none {
   words.choices(play.options)
 } else if play.is_over {
   "The game is over. Play again, or undo to try another ending."
 } else if play.bout.turns.last() is some(last) and last.after.mover() == last.side {
-  "{last.side.other().title} has no boulder that can move, so {last.side.title} pushes again."
+  words.missed_turn(last.side.other(), play.bout.setup.rival)
 } else {
   prompt = if play.can_push and play.bout.game.mover() is some(side) {
     "Pick a {side.name} boulder. "

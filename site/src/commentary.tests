@@ -1,6 +1,7 @@
 import random
 import test_tabs { becomes_true, css, wait }
 import ./opening
+import ./rival { Rival }
 import ./sketches { short_name }
 import ./visits { advice_on, headline, open_game, past, square }
 import ./rule_set { RuleSet }
@@ -29,6 +30,34 @@ test "a missed turn is explained" {
     pushes: "D3-C3 F4-F3 E4-F4 B4-B5 F4-F5 A3-A2 C3-B3 B5-C5 F5-S B2-C2 S-D5 F3-A3 D5-S C5-S"
   )
   expect advice_on(tab) == "Gold has no boulder that can move, so Teal pushes again."
+}
+
+test "against the page, a missed turn names the players" {
+  (pushes, line) = each(
+    (
+      "D3-C3 F4-F3 E4-F4 B4-B5 F4-F5 A3-A2 C3-B3 B5-C5 F5-S B2-C2 S-D5 F3-A3 D5-S C5-S",
+      "You have no boulder that can move, so Comet pushes again.",
+    ),
+    (
+      "F3-A3 B3-B2 E4-F4 B2-A2 C2-B2 B4-B3 D3-D4 A2-A1 A2-A1",
+      "You push again, as Comet has no boulder that can move.",
+    ),
+  )
+  expect advice_on(open_game(pushes: pushes, rival: :comet)) == line
+}
+
+test "a forecast names the winner as the ending would" {
+  set_time_limit(120s)
+  teal_wins = "C2-C1 B2-B1 C1-N C3-C2 N-D1 D4-D5 E4-E5 B1-B2 E5-S D5-S"
+  (pushes, from, to, rival, verdict) = each(
+    (teal_wins, "A2", "B2", Rival.comet, ". Comet wins."),
+    (teal_wins, "A2", "B2", Rival.friend, ". Teal wins."),
+    ("E2-F2 D4-D5 D3-D2 A3-B3 C2-C1 B4-B3", "A2", "A3", Rival.comet, ". You win."),
+  )
+  tab = open_game(pushes: pushes, rival: rival)
+  tab.click(square(from))
+  tab.focus(square(to))
+  expect advice_on(tab).ends_with(verdict)
 }
 
 test "a shove is marked and told of before it's made, and listed afterward" {

@@ -53,6 +53,15 @@ pub fn ending(it: Standing, rival: Rival) -> Text? {
   }
 }
 
+pub fn missed_turn(stuck: Side, rival: Rival) -> Text {
+  (waiting, pushing) = (player(stuck, rival), player(stuck.other(), rival))
+  match stuck {
+    :gold if rival != :friend => "You have no boulder that can move, so {pushing} pushes again."
+    :teal if rival != :friend => "You push again, as {waiting} has no boulder that can move."
+    else => "{waiting} has no boulder that can move, so {pushing} pushes again."
+  }
+}
+
 pub fn route(push: Push) -> Text { "{grid.name(push.from)} → {grid.name(push.to)}" }
 
 // Such as "teal 2 to C2".
@@ -84,11 +93,12 @@ pub fn losses(turn: Turn) -> Text? {
   "{tally(side => turn.losses(side))}{waves}"
 }
 
-pub fn forecast(turn: Turn) -> Text {
+pub fn forecast(turn: Turn, rival: Rival) -> Text {
   after = turn.after.planet
   verdict = match turn.after.standing {
     :to_push(_) => ""
-    :won(side) => " {side.title} wins."
+    :won(:gold) if rival != :friend => " You win."
+    :won(side) => " {player(side, rival)} wins."
     :drawn => " It’s a draw."
   }
 
