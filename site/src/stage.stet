@@ -45,6 +45,7 @@ fn animate(canvas: HTMLCanvasElement) {
     // A hidden tab gets no frames, so a long gap counts as a short one.
     seconds = min(now - last_frame, 250.0) / 1000.0
     @scene.is_calm = Window.matches_media("(prefers-reduced-motion: reduce)")
+    @scene.is_game_over = play.is_over
     @scene.set_head_start(play.bout.setup.head_start)
     @scene.advance(seconds, play.planet, gaze: @gaze)
     last_frame = now

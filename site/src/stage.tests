@@ -3,6 +3,7 @@ import test_tabs { BrowserTab, TestColor, becomes_true, css, wait }
 import ./bout { Bout }
 import ./head_start { HeadStart }
 import ./rule_set { RuleSet }
+import ./sketches { cell_named }
 import ./visits {
   advice_on, forecast_on, headline, listing_foreseen, open_game, past, record_of, square,
   start_push,
@@ -248,4 +249,37 @@ test "a boulder that's lost is in orbit, and one that was never dealt isn't" {
     .sorted_by(it => it.boulder.id)
   expect in_ring.map(it => is_teal(tab.color_at(css("canvas"), it.at.x, it.at.y)))
     == [true] + List.filled(missing, false)
+}
+
+test "a boulder that's at risk trembles, but not once the game is over" {
+  set_time_limit(120s)
+  (pushes, name, trembles) =
+    each(("E3-E2 D4-D5", "A3", true), ("E4-E5 B2-B1 E5-S B1-C1 E2-E3 D4-D3", "A2", false))
+  planet = Bout.replay(record_of(pushes, :friend)).game.planet
+  expect planet.is_at_risk(cell_named(name))
+
+  // Reduced motion opens on a known view, and a pointer that's held down then keeps it still.
+  tab = open_game(pushes: pushes)
+  tab.set_reduced_motion(true)
+  tab.reload()
+  wait(1s)
+  point(tab, 0.0, 0.0)
+  tab.pointer_down()
+  tab.set_reduced_motion(false)
+  var still = Scene { is_calm: true }
+  still.advance(0.1, planet)
+  box = tab.bounding_box(css("canvas"))
+  sprite = still.sprites(still.globe(box.width, box.height), planet)
+      .first_where(it => it.cell == cell_named(name))
+    else panic("a boulder is there")
+  var rims = List<List<TestColor>>()
+  for _ in 0..3 {
+    wait(250ms)
+    rims.push(List.filled_by(6, step => {
+      (right, down) = (sprite.radius * F64(step).cos(), sprite.radius * F64(step).sin())
+      tab.color_at(css("canvas"), sprite.at.x + right, sprite.at.y + down)
+    }))
+  }
+
+  expect rims.any(rim => rim != rims[0]) == trembles
 }

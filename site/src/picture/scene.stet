@@ -20,6 +20,7 @@ pub type Gaze = watching | riding | facing(Cell)
 // A calm scene shows no motion, and cuts straight to each new picture.
 pub data Scene {
   is_calm: Bool = false,
+  is_game_over: Bool = false,
   seconds: F64 = 0.0,
   spun: F64 = 0.0,
   orbit: F64 = 0.0,
@@ -155,7 +156,9 @@ fn Scene.sprite(self, rock: Rock, globe: Globe, planet: Planet) -> Sprite {
   match rock.place {
     :aboard(cell, _, _) => {
       sprite.cell = cell
-      if planet.is_at_risk(cell) { sprite.tumble = 0.09 * (19.0 * @seconds + F64(cell)).sin() }
+      if not @is_game_over and planet.is_at_risk(cell) {
+        sprite.tumble = 0.09 * (19.0 * @seconds + F64(cell)).sin()
+      }
 
       // Seen from straight above, the top of a stack would hide the boulder that it pins.
       if planet.pile(cell) is :stack(_, over) {
