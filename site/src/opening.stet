@@ -55,6 +55,12 @@ pub fn deal(seed: Int, first: Side, rules: RuleSet, head_start: HeadStart = :eve
   planet = Planet.of(patches.map(patch => patch.pile), ice_for(head_start), rules)
     else panic("the lineup makes a full load")
   prove planet.patches == patches
+
+  // A game can start here, since every cell holds in the first band, and both sides are in.
+  prove planet.total() >= 175
+  prove planet.band() == :drifting
+  prove planet.is_at_rest()
+  prove planet.aboard(:gold) == 7 and planet.aboard(:teal) >= 5
   Game.of(planet, first) else panic("the lineup holds in the first band")
 }
 
