@@ -31,7 +31,12 @@ It's written in Stet, whose pages are experimental. It has been tried only in Ch
 - **Is 96 ice right for Two boulders?** With the usual 90, that deal would total 169, which is
   Turning, and the 1 on each tip would be over the limit before anyone had pushed. One of those is
   Gold's. Gold has to keep all seven where they were, and nothing may be over the limit between
-  turns, so that deal gets the least extra ice that makes it Drifting.
+  turns, so that deal gets the least extra ice that makes it Drifting. With 105, for the usual
+  184, Two boulders would help less than One in a Classic game that Gold starts.
+- **Should a head start be worth so little when Teal pushes first?** Both head starts total 175, the
+  very edge of the band, so whoever starts can pull in their own tip boulder and fling the other's.
+  Comet did that in every game that was measured, and under Classic it cancels the head start. More
+  ice would stop it, but the ticket gives One boulder 90. The figures are under "What's only tested".
 
 ## The rules
 
@@ -42,7 +47,8 @@ There are two sets. These are **Classic**.
 2. **A push** moves one of your boulders to a neighboring cell that's empty or has one boulder. The
    lower boulder of a stack is pinned. You have to push if you can, and miss your turn if you can't.
 3. **The total** is each boulder's weight times its distance, plus the polar ice. Each side starts
-   with weights 1, 1, 1, 2, 2, 2 and 3. The ice starts at 90, and each push boils off 1.
+   with weights 1, 1, 1, 2, 2, 2 and 3. The ice starts at 90, and each push boils off 1. (A head start,
+   below, changes what a game starts with.)
 4. **The spin band** comes from the total alone. From 175 up its limit is 6, and the limit falls by
    one with each 25 below that. Below 25, nothing holds.
 5. **A wave** takes every loose boulder that's over the limit, and every stack that's more than one
@@ -87,8 +93,11 @@ kept just as the rules are, and the page names it beside them.
 
 ## What's proved
 
-- Every seed deals a game, with seven boulders a side and a total of 184. Each boulder has a twin of
-  the other side and the same weight, as far from the axis.
+- Every seed deals a game. With no head start it has seven boulders a side and a total of 184, and
+  each boulder has a twin of the other side and the same weight, as far from the axis.
+- A head start takes away just Teal's 3, or that and its 2 nearest the axis, and none of Gold's. Every
+  other boulder starts where it would have, none is over the limit, and the ice and the total are as
+  in the table above.
 - A push is accepted exactly when it's that side's turn and top boulder, and the cell is adjacent and
   either isn't full or has a boulder to shove.
 - A push is a shove exactly when Rough's first rule says so, and never under Classic. A shove moves
@@ -96,7 +105,7 @@ kept just as the rules are, and the page names it beside them.
 - No push moves a pinned boulder. The only one that it can displace is the other side's, and lighter.
 - A push changes the total by each moved weight times its change in distance, less the ice that boils
   off. That's 1, or under Rough 2 if the total was below 100, and never more than is left.
-- A game keeps the rules that it was dealt with, through every turn, a playing back and Undo.
+- A game keeps the rules and the head start that it was dealt with, through every turn, a playing back and Undo.
 - The spin comes from the ice plus each weight times its distance. That total lies within its band,
   and a lower one never spins slower.
 - A wave removes just the piles that were over the limit before any of them left. Waves follow one
@@ -128,20 +137,33 @@ how long it takes.
 ## What's only tested
 
 - The numbers themselves: the distances, which cells are neighbors, which is beyond and the limits.
-  Random games under both sets of rules are compared with a separate, plain model, in their pushes,
-  shoves, boulders, ice, turns and winner, and in which boulders a forecast marks.
-- That the chosen side pushes first, and that an old save opens on the same deal, as Classic. One
-  whole Classic game between two Comets is checked against the version before Rough.
+  Random games under both sets of rules, with each head start, are compared with a separate, plain
+  model, in their pushes, shoves, boulders, ice, turns and winner, and in which boulders a forecast
+  marks.
+- That the chosen side pushes first, and that an old save opens on the same deal, with no head
+  start, and as Classic if it names no rules. One whole Classic game between two Comets is checked
+  against the version before Rough.
 - That Comet beats Pebble. The rest was measured by hand. Under Rough, in wins, losses and draws,
   Comet went 142-44-14 against Pebble, and Haumea 25-4-1 against Pebble and 39-16-5 against Comet.
   Haumea's slowest search, of 190 positions, took about 1.5 seconds as JavaScript.
+- What a head start is worth was measured by hand too. These are Pebble's wins, losses and draws as
+  Gold, in 100 games against Comet.
+
+  | Rules, and who starts | None | One boulder | Two boulders |
+  |-|-|-|-|
+  | Classic, Gold | 14-83-3 | 33-48-19 | 48-32-20 |
+  | Classic, Teal | 9-89-2 | 7-86-7 | 10-85-5 |
+  | Rough, Gold | 14-78-8 | 40-48-12 | 68-26-6 |
+  | Rough, Teal | 13-79-8 | 31-61-8 | 32-58-10 |
+
 - How the search scores an unfinished game, including boulders of its own that a later wave would take.
 - That the page searches when it's its turn, to its rival's depth, or four pushes ahead for a hint.
 - That it plays on if its worker fails, or hasn't started in five seconds, and that a game outlasts
   a crash. The tests use stand-ins, and the real failures have been tried only by hand.
 - All that the page shows and does: the map, gauge, forecasts, pointer, keys and hints, when it saves
   and undoes, two tabs on one game, the layout on a phone, and keeping the planet still for reduced
-  motion. The canvas is checked at a few pixels and by its geometry. The sounds aren't tested.
+  motion. So is that the dialog and Play again pass on a head start, and that its missing boulders
+  don't show as lost. The canvas is checked at a few pixels and by its geometry. The sounds aren't tested.
 
 ## The code
 
@@ -150,7 +172,7 @@ It's all in site/src.
 | Files | What they have |
 |-|-|
 | rule_set, grid, spin, pile, planet, game, ending, gridlock | The rules and their claims |
-| opening, bout, rival, search | The deal, a game's record, and the page's play |
+| opening, head_start, bout, rival, search | The deal and its odds, a game's record, and the page's play |
 | proofs/ | Lemmas for the search's claims |
 | play, background | The page's state, and its worker |
 | app, stage, chart, gauge, scores, commentary, new_game, rules, words, sound | What's shown and heard |
