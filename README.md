@@ -35,8 +35,9 @@ It's written in Stet, whose pages are experimental. It has been tried only in Ch
   184, Two boulders would help less than One in a Classic game that Gold starts.
 - **Should a head start be worth so little when Teal pushes first?** Both head starts total 175, the
   very edge of the band, so whoever starts can pull in their own tip boulder and fling the other's.
-  Comet did that in every game that was measured, and under Classic it cancels the head start. More
-  ice would stop it, but the ticket gives One boulder 90. The figures are under "What's only tested".
+  In every measured game that Comet started, its first push cost Gold a boulder, and under Classic
+  that cancels the head start. More ice would stop it, but the ticket gives One boulder 90. The
+  figures are under "What's only tested".
 
 ## The rules
 
