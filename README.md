@@ -94,46 +94,66 @@ kept just as the rules are, and the page names it beside them.
 
 ## What's proved
 
-- Every seed deals a game. With no head start it has seven boulders a side and a total of 184, and
-  each boulder has a twin of the other side and the same weight, as far from the axis.
+**The deal**
+
+- Every new game can be dealt. With no head start, it has seven boulders a side and a total of 184.
+  The sides are even: for each gold boulder there's a teal one of the same weight, as far from the axis.
 - A head start takes away just Teal's 3, or that and its 2 nearest the axis, and none of Gold's. Every
   other boulder starts where it would have, none is over the limit, and the ice and the total are as
   in the table above.
-- A push is accepted exactly when it's that side's turn and top boulder, and the cell is adjacent and
-  either isn't full or has a boulder to shove.
+
+**Pushes**
+
+- A push is allowed exactly when it moves a top boulder of the side whose turn it is, to a neighboring
+  cell that has room or has a boulder to shove.
 - A push is a shove exactly when Rough's first rule says so, and never under Classic. A shove moves
   just two boulders, each to a neighboring cell, and any other push moves just one.
-- No push moves a pinned boulder. The only one that it can displace is the other side's, and lighter.
-- A push changes the total by each moved weight times its change in distance, less the ice that boils
-  off. That's 1, or under Rough 2 if the total was below 100, and never more than is left.
-- A game keeps the rules and the head start that it was dealt with, through every turn, a playing back and Undo.
-- The spin comes from the ice plus each weight times its distance. That total lies within its band,
-  and a lower one never spins slower.
-- A wave removes just the piles that were over the limit before any of them left. Waves follow one
-  another until nothing is over the limit, and always come to an end.
-- A loose boulder holds up to the limit, and a stack exactly one step further.
-- A pile that flies off is further out than any that holds, unless it's loose and that one is a stack.
+- No push moves a pinned boulder. A shoved boulder is always the other side's, and lighter.
+- Before anything flies off, a push changes the total by each moved weight times its change in
+  distance, less the ice that boils off. That's 1 ice, or under Rough 2 if the total was below 100,
+  and never more than is left.
+- The sides take turns, and one misses its turn exactly when it has no push. The side whose turn it is
+  always has one, and the game lists all of its allowed pushes and no others.
+
+**Spin and waves**
+
+- The total is the ice plus each boulder's weight times its distance. It alone sets the band, and a
+  lower total never spins slower.
+- A loose boulder holds up to the limit, and a stack exactly one step further. So nothing flies off
+  while something as far out holds, except that a stack can outlast a loose boulder.
+- A wave takes just the boulders that couldn't hold before any of them left. Waves follow one another
+  until everything holds, and always come to an end.
+- A boulder counts as at risk exactly when the next band would fling it off.
+
+**Winning**
+
 - Play goes on exactly while both sides have three aboard. A winner had three after a wave that left
   the other side with fewer, and a draw needs one wave to have put both out.
 - No turn adds a boulder. Each uses up some of the ice, and a game is over by the time that's gone, so
   none goes on forever.
-- The side to push always has a push, and its list of pushes has just those that are allowed. The
-  sides alternate, and one is skipped exactly when it has no push.
-- A pile counts as at risk exactly when the next band would fling it off.
-- The search always ends. It gives an allowed push if the game is on, and none if it's over.
-- Its push scores as well as the best that trying everything to the same depth would find, with every
-  wave followed to its end.
-- Within its depth, it takes the quickest win that it can force, avoids a forced loss if it can, and
-  otherwise puts the loss off for longest. Both are counted in pushes, under either set of rules.
-- A game's record reads back from its JSON, and plays back to the same game with the same turns. A
-  record with an impossible push is played up to that push, and none makes the playing back panic.
+
+**Rivals and hints** both come from one search, which looks a set number of pushes ahead.
+
+- While a game is on, the search always finds an allowed push, unless it runs out of stack. How long
+  it takes isn't proved, and Haumea can be slow (see REVIEWS.md).
+- As far as it looks, it takes the quickest win that it can force. It avoids a forced loss if it can,
+  and otherwise puts it off for longest. Both are counted in pushes, under either set of rules.
+- Its push scores as well as the best that trying every push that far ahead would find, with every
+  wave followed to its end. The scores that it gives a draw or an unfinished game aren't proved to be
+  good ones.
+
+**Saves and Undo**
+
+- A game's save reads back as the same game, with the same turns. One that reads but has a push
+  against the rules is played up to that push, and doesn't crash the page.
 - Undo gives back exactly the position before a person's last push, so it never hands the turn to
   the page. If no person has pushed, it changes nothing.
+- A game keeps its rules and its head start through every turn, a save and Undo.
 
-The proofs stop at the page's state and views. They take the grid's distances, neighbors and straight
-lines, the bands' numbers, the sum that counts a side's boulders and the search's scores for
-unfinished games as given. The search is proved not to panic, unless it runs out of stack, but not
-how long it takes.
+**Where the proofs stop.** They cover the game, and not the page around it. What the page shows, what
+a click or a key does, and keeping a save in the browser are only tested. The proofs also take as
+given the grid's distances, neighbors and straight lines, the bands' numbers, and the counting of a
+side's boulders.
 
 ## What's only tested
 
@@ -146,7 +166,8 @@ how long it takes.
   against the version before Rough.
 - That Comet beats Pebble. The rest was measured by hand. Under Rough, in wins, losses and draws,
   Comet went 142-44-14 against Pebble, and Haumea 25-4-1 against Pebble and 39-16-5 against Comet.
-  Haumea's slowest search, of 190 positions, took about 1.5 seconds as JavaScript.
+  Haumea's slowest search, of 190 positions, took about 1.5 seconds as JavaScript, but a review has
+  since found some that take half a minute.
 - What a head start is worth was measured by hand too. These are Pebble's wins, losses and draws as
   Gold, in 100 games against Comet.
 
