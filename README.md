@@ -15,9 +15,11 @@ other boulder would land. On the planet that's a ghost with the cell's name, whi
 horizon if the cell is round the back. The planet turns to a shove as it's made, and to one that's
 pointed at on the map or by a hint.
 
-The game is kept in the browser from its first push, even through a crash. Every tab shows the same
-game, and a hidden one is silent. With reduced motion, the planet doesn't spin, and the picture cuts
-straight to each pick, push and wave.
+The game is kept in the browser from its first push, or from when you start a new one, even through a
+crash. Until a game has first been kept, tabs may show different deals. After that, every tab shows the
+same game. A hidden tab is silent, and a save that can't be read gives a new game.
+
+With reduced motion, the planet doesn't spin, and the picture cuts straight to each pick, push and wave.
 
     stet run --watch    # serves the page
     stet prove          # proves the claims
@@ -25,19 +27,6 @@ straight to each pick, push and wave.
     stet release        # writes the site to site/dist
 
 It's written in Stet, whose pages are experimental. It has been tried only in Chromium.
-
-## Questions for the owner
-
-- **Is 96 ice right for Two boulders?** With the usual 90, that deal would total 169, which is
-  Turning, and the 1 on each tip would be over the limit before anyone had pushed. One of those is
-  Gold's. Gold has to keep all seven where they were, and nothing may be over the limit between
-  turns, so that deal gets the least extra ice that makes it Drifting. With 105, for the usual
-  184, Two boulders would help less than One in a Classic game that Gold starts.
-- **Should a head start be worth so little when Teal pushes first?** Both head starts total 175, the
-  very edge of the band, so whoever starts can pull in their own tip boulder and fling the other's.
-  In every measured game that Comet started, its first push cost Gold a boulder, and under Classic
-  that cancels the head start. More ice would stop it, but the ticket gives One boulder 90. The
-  figures are under "What's only tested".
 
 ## The rules
 
@@ -87,7 +76,12 @@ one with the fewest pushes, however much ice those boil off.
 
 Gold keeps all seven, and each boulder that's left starts where it would have. The missing ones were
 never there, so they don't show as lost, beside Teal's score or in orbit. Pushes, waves and winning
-are the same, and a side is still out below three.
+are the same, and a side is still out below three. Two boulders has extra ice so that nothing is over
+the limit before the first push.
+
+A head start is worth less when Teal pushes first. Both total 175, the very edge of the band, so
+whoever starts can pull in their own tip boulder and fling the other's. The figures are under "What's
+only tested".
 
 A first visit has None, and so has a game that was saved before there was a choice. A head start is
 kept just as the rules are, and the page names it beside them.
