@@ -41,6 +41,10 @@ spec fn can_secure(game: Game, side: Side, depth: Int, score: Int) -> Bool {
   }
 }
 
+spec fn has_no_more_than_a_deal(game: Game) -> Bool {
+  game.planet.aboard(:gold) <= 7 and game.planet.aboard(:teal) <= 7
+}
+
 // The best push for the side to move, looking `depth` turns ahead. The seed chooses among equals.
 pub fn best_push(game: Game, depth: Int, seed: Int) -> Push? {
   require depth > 0
@@ -50,6 +54,9 @@ pub fn best_push(game: Game, depth: Int, seed: Int) -> Push? {
   claim never panics except ["deep recursion"]
   claim (result is none) == (game.mover() is none)
   claim if result is some(push) { game.allows(push) }
+
+  // A search's time goes on following pushes, and this many take a few seconds.
+  claim if has_no_more_than_a_deal(game) { Game.turn.calls.size <= 830_000 }
 
   // Pruning loses nothing: the push keeps any score that some push could make sure of.
   claim if result is some(push) and game.turn(push) is some(turn) {
