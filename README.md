@@ -24,6 +24,7 @@ With reduced motion, the planet doesn't spin, and the picture cuts straight to e
     stet run --watch    # serves the page
     stet prove          # proves the claims
     stet test           # runs the tests, which need Node 22.15 or later and Chromium
+    stet test --scripts # also runs those in test/
     stet release        # writes the site to site/dist
 
 It's written in Stet, whose pages are experimental. It has been tried only in Chromium.
@@ -86,6 +87,17 @@ only tested".
 A first visit has None, and so has a game that was saved before there was a choice. A head start is
 kept just as the rules are, and the page names it beside them.
 
+**How far the page looks.** Pebble looks one push ahead, Comet three, a hint four and Haumea five. A
+search does the first three in full, and then starts again one push deeper each time. It stops short
+in just two cases, and neither depends on the clock.
+
+- It has found a win that it can force. Looking further couldn't find a quicker one.
+- It has tried 750,000 pushes in all. It then drops the depth that it's on, unless that's in its last
+  three-push line, and makes the best push of the depth before.
+
+No reply or hint should take over five seconds. A worker gets one second to start, and if it hasn't,
+the page does that search itself.
+
 ## What's proved
 
 **The deal**
@@ -126,10 +138,13 @@ kept just as the rules are, and the page names it beside them.
 - No turn adds a boulder. Each uses up some of the ice, and a game is over by the time that's gone, so
   none goes on forever.
 
-**Rivals and hints** both come from one search, which looks a set number of pushes ahead.
+**Rivals and hints** both come from one search.
 
-- While a game is on, the search always finds an allowed push, unless it runs out of stack. How long
-  it takes isn't proved, and Haumea can be slow (see REVIEWS.md).
+- While a game is on, the search always finds an allowed push, unless it runs out of stack.
+- With at most seven boulders a side, it never tries more than 830,000 pushes. How many seconds that
+  takes is only measured.
+- It looks as far as it's asked, unless it has found a forced win or tried its 750,000 pushes. Even
+  then it looks at least three ahead.
 - As far as it looks, it takes the quickest win that it can force. It avoids a forced loss if it can,
   and otherwise puts it off for longest. Both are counted in pushes, under either set of rules.
 - Its push scores as well as the best that trying every push that far ahead would find, with every
@@ -160,8 +175,11 @@ side's boulders.
   against the version before Rough.
 - That Comet beats Pebble. The rest was measured by hand. Under Rough, in wins, losses and draws,
   Comet went 142-44-14 against Pebble, and Haumea 25-4-1 against Pebble and 39-16-5 against Comet.
-  Haumea's slowest search, of 190 positions, took about 1.5 seconds as JavaScript, but a review has
-  since found some that take half a minute.
+- How long Haumea thinks. It played 1,000 games as JavaScript, under both sets of rules, against a
+  Gold that pushed at random or as Pebble does. Of its 14,463 searches, half took under 0.1 seconds,
+  and just 4 ran out of pushes, each of which looked four ahead. The slowest were then timed on the
+  page, in Chromium on four cores. **The slowest reply took 2.2 seconds,** with or without a worker,
+  and 3.1 when the worker's script never arrived. slow/longest_thoughts.mjs times those again.
 - What a head start is worth was measured by hand too. These are Pebble's wins, losses and draws as
   Gold, in 100 games against Comet.
 
@@ -174,8 +192,8 @@ side's boulders.
 
 - How the search scores an unfinished game, including boulders of its own that a later wave would take.
 - That the page searches when it's its turn, to its rival's depth, or four pushes ahead for a hint.
-- That it plays on if its worker fails, or hasn't started in five seconds, and that a game outlasts
-  a crash. The tests use stand-ins, and the real failures have been tried only by hand.
+- That it plays on if its worker fails, or hasn't started in a second, and that a game outlasts a
+  crash. That test uses a stand-in, and a real crash has been tried only by hand.
 - All that the page shows and does: the map, gauge, forecasts, pointer, keys and hints, when it saves
   and undoes, two tabs on one game, the layout on a phone, and keeping the planet still for reduced
   motion. So is that the dialog and Play again pass on a head start, and that its missing boulders
@@ -183,13 +201,13 @@ side's boulders.
 
 ## The code
 
-It's all in site/src.
+It's all in site/src. The scripts in test/ and slow/ play the built site in Chromium.
 
 | Files | What they have |
 |-|-|
 | rule_set, grid, spin, pile, planet, game, ending, gridlock | The rules and their claims |
 | opening, head_start, bout, rival, search | The deal and its odds, a game's record, and the page's play |
-| proofs/ | Lemmas for the search's claims |
+| proofs/ | Lemmas for the search's claims, and the terms in which its work is counted |
 | play, background | The page's state, and its worker |
 | app, stage, chart, gauge, scores, commentary, new_game, rules, words, sound | What's shown and heard |
 | picture/ | The planet's geometry, motion and paint |

@@ -21,7 +21,7 @@ export function recordOf(setup, pushes = "") {
 }
 
 // Gives `use` a function that opens tabs of a new browser, in which `record` is saved. The worker's
-// script is "working", "missing" or "stalled".
+// script is "working", "late" by two seconds, "missing" or "stalled".
 export async function withGame(record, worker, use) {
   const server = await serve(worker)
   const address = `http://127.0.0.1:${server.address().port}`
@@ -38,11 +38,12 @@ export async function withGame(record, worker, use) {
 }
 
 function serve(worker) {
-  const server = createServer((request, response) => {
+  const server = createServer(async (request, response) => {
     const path = request.url == "/" ? "/index.html" : request.url
-    const isLost = path.includes("worker") && worker != "working"
-    if (isLost && worker == "stalled") return
-    if (isLost || !types[extname(path)]) return response.writeHead(404).end()
+    const state = path.includes("worker") ? worker : "working"
+    if (state == "stalled") return
+    if (state == "late") await sleep(2000)
+    if (state == "missing" || !types[extname(path)]) return response.writeHead(404).end()
     response.writeHead(200, { "content-type": types[extname(path)] })
     response.end(readFileSync(join(process.env.SITE, path)))
   })

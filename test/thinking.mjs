@@ -31,7 +31,7 @@ const stopwatch = `{
   }).observe(headline, { subtree: true, childList: true, characterData: true })
 }`
 
-for (const worker of ["working", "missing", "stalled"]) {
+for (const worker of ["working", "late", "missing", "stalled"]) {
   for (const { setup, pushes, push, replies } of games) {
     await withGame(recordOf(setup, pushes), worker, async open => {
       const tab = await open()

@@ -6,18 +6,30 @@ import ./search
 
 pub port Background {
   // A worker's script may neither arrive nor fail. Only the start has a time limit, since a search
-  // that's slow in a worker would be as slow on the page, and freeze it too.
-  start() within 5s -> ready | unavailable
+  // that's slow in a worker would be as slow on the page, and freeze it too. The limit
+  // leaves the page time to search, and still answer within five seconds.
+  start() within 1s -> ready | unavailable
 
   // A test's provider takes only plain data, so the game goes as its record.
   best_push(record: Record, depth: Int, seed: Int) within forever -> found(Push?) | unavailable
+}
+
+var has_worker = false
+
+// This goes on after `start` has given up, so a script that's only late serves a later search.
+action load_worker() {
+  skip if running
+
+  @has_worker = await worker.run(() => true) is not none
 }
 
 pub data InWorker {}
 
 pub InWorker is Background {
   fn start(self) -> Background.start {
-    if await worker.run(() => true) is none { :unavailable } else { :ready }
+    load_worker()
+    await until not load_worker.running
+    if background.has_worker { :ready } else { :unavailable }
   }
 
   fn best_push(self, record: Record, depth: Int, seed: Int) -> Background.best_push {

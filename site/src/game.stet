@@ -70,6 +70,7 @@ pub spec fn Game.allows(self, push: Push) -> Bool {
 pub fn Game.pushes(self) -> List<Push> {
   claim every push: Push { result.has(push) == @allows(push) }
   claim result.is_empty() == (@mover() is none)
+  claim if @mover() is some(side) { result.size <= 6 * @planet.aboard(side) }
 
   if @mover() is some(side) { @planet.pushes(side) } else { [] }
 }
@@ -128,7 +129,9 @@ pub fn Game.turn(self, push: Push) -> Turn? {
   pushed = @planet.pushed(side, push)
   proof enough_ice_holds_everything(pushed)
   waves = pushed.waves()
-  planet = waves.last()?.after else pushed
+
+  // On the page, a search through many waves takes four times as long without this `copy`.
+  planet = copy (waves.last()?.after else pushed)
   standing = if are_both_in(planet) {
     Standing.to_push(next_side(planet, side))
   } else {

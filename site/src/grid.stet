@@ -58,7 +58,7 @@ pub fn are_adjacent(a: Cell, b: Cell) -> Bool {
 }
 
 pub proof fn no_neighbor_is_left_out(cell: Cell) {
-  claim neighbors[cell].size <= cell_count
+  claim neighbors[cell].size <= 6
   claim every other: Cell {
     if are_adjacent(cell, other) { neighbors[cell].has(other) }
   }

@@ -155,9 +155,11 @@ pub fn Planet.pushes(self, side: Side) -> List<Push> {
     if @allows(side, push) { result.has(push) }
   }
 
+  claim result.size <= 6 * @aboard(side)
+
   var found = List<Push>()
   for done, patch in @patches {
-    invariant found.size <= done * grid.cell_count
+    invariant found.size <= 6 * @patches[..done].sum(it => it.pile.count(side))
 
     if patch.pile.top()?.side != side { continue }
     proof grid.no_neighbor_is_left_out(patch.cell)

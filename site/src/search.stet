@@ -13,6 +13,11 @@ part proofs/search
 const win_score = 100_000
 const beyond_any_score = 1_000_000
 
+// A search always looks this far ahead, if it's asked to. It looks further only until it has
+// followed its allowance of pushes, which takes about two seconds.
+const sure_depth = 3
+const full_allowance = 750_000
+
 const boulder_score = 100
 
 // A boulder is worth this much less for each step from the axis, and this much more in a stack.
@@ -23,6 +28,11 @@ const stack_bonus = 6
 const pin_cost = 5
 
 type Score = Int where -beyond_any_score < it < beyond_any_score
+
+// A push, how many pushes ahead it was the best, and its score there.
+data Choice { push: Push, depth: Int, score: Int }
+
+type OutOfAllowance {}
 
 // Whether a side can make sure of at least this score after `depth` more turns, whatever the other
 // side does. It tries every push, and is what the search is proved against.
@@ -41,11 +51,8 @@ spec fn can_secure(game: Game, side: Side, depth: Int, score: Int) -> Bool {
   }
 }
 
-spec fn has_no_more_than_a_deal(game: Game) -> Bool {
-  game.planet.aboard(:gold) <= 7 and game.planet.aboard(:teal) <= 7
-}
-
-// The best push for the side to move, looking `depth` turns ahead. The seed chooses among equals.
+// The best push for the side to move, looking up to `depth` turns ahead. The seed chooses among
+// equals.
 pub fn best_push(game: Game, depth: Int, seed: Int) -> Push? {
   require depth > 0
 
@@ -58,20 +65,81 @@ pub fn best_push(game: Game, depth: Int, seed: Int) -> Push? {
   // A search's time goes on following pushes, and this many take a few seconds.
   claim if has_no_more_than_a_deal(game) { Game.turn.calls.size <= 830_000 }
 
-  // Pruning loses nothing: the push keeps any score that some push could make sure of.
-  claim if result is some(push) and game.turn(push) is some(turn) {
-    every goal: Score {
-      if can_secure(game, turn.side, depth, goal) {
-        can_secure(turn.after, turn.side, depth - 1, goal)
+  choose(game, depth, seed, full_allowance)?.push
+}
+
+// Looks one push further each time, and keeps the last search that it finished.
+fn choose(game: Game, depth: Int, seed: Int, allowance: Size) -> Choice? {
+  require depth > 0
+  claim terminates
+  claim never panics except ["deep recursion"]
+  claim (result is none) == (game.mover() is none)
+  claim if result is some(choice) {
+    is_best(game, choice) and min(depth, 3) <= choice.depth <= depth
+  }
+
+  claim if has_no_more_than_a_deal(game) { Game.turn.calls.size <= allowance + most_followed(3) }
+
+  // It looks less far than it was asked only if it has found a win, or has used its allowance.
+  claim if result is some(choice) and choice.depth < depth {
+    is_win(game, choice) or Game.turn.calls.size >= allowance
+  }
+
+  var left = allowance
+  var choice = try (search(game, min(depth, sure_depth), seed, edit left) catch _ {
+    panic("a search this short never gives up")
+  })
+
+  while choice.depth < depth and left > 0 and not is_win(game, choice) {
+    invariant is_best(game, choice) and min(depth, 3) <= choice.depth <= depth
+    invariant is_charged(allowance, left)
+    invariant if has_no_more_than_a_deal(game) {
+      Game.turn.calls.size <= allowance + most_followed(3)
+    }
+
+    decreases depth - choice.depth
+
+    choice = try (search(game, choice.depth + 1, seed, edit left) catch _ { break })
+  }
+
+  choice
+}
+
+fn is_win(game: Game, choice: Choice) -> Bool {
+  choice.score >= win_score + game.turns_left - choice.depth
+}
+
+// Pruning loses nothing: the push keeps any score that some push could make sure of.
+spec fn is_best(game: Game, choice: Choice) -> Bool {
+  game.turn(choice.push) is some(turn)
+    and can_secure(game, turn.side, choice.depth, choice.score)
+    and every goal: Score {
+      if can_secure(game, turn.side, choice.depth, goal) {
+        can_secure(turn.after, turn.side, choice.depth - 1, goal)
       }
     }
+}
+
+fn search(game: Game, depth: Int, seed: Int, edit left: Size) -> Choice? fails OutOfAllowance {
+  proved require depth > 0 and (depth <= sure_depth or left > 0)
+  claim terminates
+  claim never panics except ["deep recursion"]
+  claim if fails {
+    depth > sure_depth and left == 0
+  } else {
+    (result is none) == (game.mover() is none)
   }
+
+  claim if succeeds and result is some(choice) { choice.depth == depth and is_best(game, choice) }
+  claim is_charged(old left, left)
+  claim if has_no_more_than_a_deal(game) { Game.turn.calls.size <= old left + most_followed(3) }
 
   var rng = random.new(seed)
   var pushes = game.pushes()
   rng.shuffle(edit pushes)
   var best: Push? = none, best_score = -beyond_any_score
-  turns = promising_first(game, pushes)
+  spec at_first = left
+  turns = promising_first(game, pushes, edit left)
   prove if pushes.size > 0 { game.allows(pushes[0]) and game.turn(pushes[0]) is not none }
   prove every push: Push {
     if game.turn(push) is some(turn) { turns.has(turn) }
@@ -79,8 +147,12 @@ pub fn best_push(game: Game, depth: Int, seed: Int) -> Push? {
 
   prove turns.is_empty() == (game.mover() is none)
   for tried, turn in turns {
+    invariant is_charged(at_first, left)
+    invariant is_on_course(game, depth, at_first, tried)
+
     // Any score beats the starting one, so the first push that's tried is always taken.
     invariant (best is none) == (tried == 0)
+    invariant if best is some(push) { game.turn(push) is not none }
     invariant -beyond_any_score <= best_score < beyond_any_score
 
     // The best push so far makes sure of its score, and none that's been tried makes sure of more.
@@ -92,6 +164,10 @@ pub fn best_push(game: Game, depth: Int, seed: Int) -> Push? {
       }
     }
 
+    invariant if best is not none and game.mover() is some(side) {
+      can_secure(game, side, depth, best_score)
+    }
+
     invariant every other in turns[..tried] {
       every goal: Int {
         if best_score < goal <= beyond_any_score {
@@ -100,7 +176,7 @@ pub fn best_push(game: Game, depth: Int, seed: Int) -> Push? {
       }
     }
 
-    score = score_turn(turn, depth - 1, best_score, beyond_any_score)
+    score = score_turn(turn, depth - 1, best_score, beyond_any_score, edit left)
     prove every goal: Int {
       if best_score < score and goal <= score { can_secure(turn.after, turn.side, depth - 1, goal) }
     } by {
@@ -114,7 +190,7 @@ pub fn best_push(game: Game, depth: Int, seed: Int) -> Push? {
     if game.mover() is some(side) and goal > best_score { not can_secure(game, side, depth, goal) }
   }
 
-  best
+  Choice { push: try best, depth, score: best_score }
 }
 
 // Whether a side can force a win in at most this many pushes, counting both sides'.
@@ -135,25 +211,34 @@ spec fn can_win_in(game: Game, side: Side, pushes: Int) -> Bool {
 }
 
 // These claims name no score, so they don't share a mistake in `appraise`. They hold for each
-// number of pushes up to the depth, which means that a win is the quickest, and a loss the slowest.
+// number of pushes as far as it looked, which means that a win is the quickest, and a loss the
+// slowest.
 pub proof fn no_win_is_put_off_and_no_loss_is_hurried(
   game: Game,
-  depth: Int,
+  asked: Int,
   seed: Int,
   pushes: Int,
 ) {
-  require 1 <= pushes <= depth <= opening.first_ice
-  claim if best_push(game, depth, seed) is some(push) and game.turn(push) is some(turn) {
+  require 1 <= pushes <= asked <= opening.first_ice
+
+  spec looked = choose(game, asked, seed, full_allowance)?.depth else 0
+  claim if pushes <= looked
+      and best_push(game, asked, seed) is some(push)
+      and game.turn(push) is some(turn) {
     if can_win_in(game, turn.side, pushes) { can_win_in(turn.after, turn.side, pushes - 1) }
   }
 
-  claim if best_push(game, depth, seed) is some(push) and game.turn(push) is some(turn) {
+  claim if pushes <= looked
+      and best_push(game, asked, seed) is some(push)
+      and game.turn(push) is some(turn) {
     other = turn.side.other()
     if can_win_in(turn.after, other, pushes - 1) { can_win_in(game, other, pushes) }
   }
 
-  push = best_push(game, depth, seed) else return
-  turn = game.turn(push) else return
+  choice = choose(game, asked, seed, full_allowance) else return
+  depth = choice.depth
+  turn = game.turn(choice.push) else return
+  if pushes > depth { return }
   a_win_is_a_score(game, turn.side, depth, pushes)
   a_win_is_a_score(game, turn.side.other(), depth, pushes)
   a_win_is_a_score(turn.after, turn.side, depth - 1, pushes - 1)
@@ -162,22 +247,48 @@ pub proof fn no_win_is_put_off_and_no_loss_is_hurried(
   one_sides_gain_is_the_others_loss(game, turn.side.other(), depth, score)
 }
 
+pub proof fn a_win_that_ends_the_search_is_forced(game: Game, asked: Int, seed: Int) {
+  require 1 <= asked <= opening.first_ice
+  claim if choose(game, asked, seed, full_allowance) is some(choice)
+      and game.mover() is some(side) {
+    if is_win(game, choice) { can_win_in(game, side, choice.depth) }
+  }
+
+  choice = choose(game, asked, seed, full_allowance) else return
+  side = game.mover() else return
+  a_win_is_a_score(game, side, choice.depth, choice.depth)
+  a_lower_score_is_no_harder(
+    game,
+    side,
+    choice.depth,
+    win_score + game.turns_left - choice.depth,
+    choice.score,
+  )
+}
+
 // What a turn is worth to the side that takes it, with `depth` more turns of best play. The answer
 // is exact only between `low` and `high`.
-fn score_turn(turn: Turn, depth: Int, low: Int, high: Int) -> Int {
+fn score_turn(turn: Turn, depth: Int, low: Int, high: Int, edit left: Size) -> Int
+    fails OutOfAllowance {
   proved require -beyond_any_score <= low < high <= beyond_any_score
-  claim -beyond_any_score < result < beyond_any_score
+  claim if fails {
+    depth >= sure_depth and left == 0
+  } else {
+    -beyond_any_score < result < beyond_any_score
+  }
+
   claim every goal: Int {
-    if low < goal <= high {
+    if succeeds and low < goal <= high {
       (result >= goal) == can_secure(turn.after, turn.side, depth, goal)
     }
   }
 
+  claim is_charged(old left, left) and is_in_bounds(turn.after, depth, old left)
   decreases (max(depth, 0), 1)
 
   next = turn.after.mover()
   if depth <= 0 or next is none { return appraise(turn.after, turn.side) }
-  if next == turn.side { return score_game(turn.after, depth, low, high) }
+  if next == turn.side { return score_game(turn.after, depth, low, high, edit left) }
   prove every goal: Int {
     can_secure(turn.after, turn.side, depth, goal)
       != can_secure(turn.after, turn.side.other(), depth, 1 - goal)
@@ -185,29 +296,42 @@ fn score_turn(turn: Turn, depth: Int, low: Int, high: Int) -> Int {
     one_sides_gain_is_the_others_loss(turn.after, turn.side, depth, goal)
   }
 
-  -score_game(turn.after, depth, -high, -low)
+  -score_game(turn.after, depth, -high, -low, edit left)
 }
 
-fn score_game(game: Game, depth: Int, low: Int, high: Int) -> Int {
+fn score_game(game: Game, depth: Int, low: Int, high: Int, edit left: Size) -> Int
+    fails OutOfAllowance {
   proved require -beyond_any_score <= low < high <= beyond_any_score
   proved require depth > 0 and game.mover() is not none
-  claim -beyond_any_score < result < beyond_any_score
-  claim if game.mover() is some(side) {
+  claim if fails {
+    depth >= sure_depth and left == 0
+  } else {
+    -beyond_any_score < result < beyond_any_score
+  }
+
+  claim if succeeds and game.mover() is some(side) {
     every goal: Int {
       if low < goal <= high { (result >= goal) == can_secure(game, side, depth, goal) }
     }
   }
 
+  claim is_charged(old left, left) and is_in_bounds(game, depth, old left)
   claim terminates
   decreases (depth, 0)
 
+  // A search of `sure_depth` has fewer turns than that to go by here, so it always finishes.
+  if depth >= sure_depth and left == 0 { fail OutOfAllowance {} }
+  if depth == 1 { return score_last_push(game, low, high, edit left) }
   var best = low
-  turns = promising_first(game, game.pushes())
+  spec at_first = left
+  turns = promising_first(game, game.pushes(), edit left)
   prove every push: Push {
     if game.turn(push) is some(turn) { turns.has(turn) }
   }
 
   for tried, turn in turns {
+    invariant is_charged(at_first, left)
+    invariant is_on_course(game, depth, at_first, tried)
     invariant every goal: Int {
       if low < goal <= best and game.mover() is some(side) { can_secure(game, side, depth, goal) }
     }
@@ -218,7 +342,41 @@ fn score_game(game: Game, depth: Int, low: Int, high: Int) -> Int {
       }
     }
 
-    best = max(best, score_turn(turn, depth - 1, best, high))
+    best = max(best, score_turn(turn, depth - 1, best, high, edit left))
+    if best >= high { break }
+  }
+
+  best
+}
+
+// Sorting the last pushes would mean following them all, when the first is often enough.
+fn score_last_push(game: Game, low: Int, high: Int, edit left: Size) -> Int {
+  proved require -beyond_any_score <= low < high <= beyond_any_score and game.mover() is not none
+  claim -beyond_any_score < result < beyond_any_score
+  claim if game.mover() is some(side) {
+    every goal: Int {
+      if low < goal <= high { (result >= goal) == can_secure(game, side, 1, goal) }
+    }
+  }
+
+  claim is_charged(old left, left) and is_in_bounds(game, 1, old left)
+
+  var best = low
+  spec at_first = left
+  pushes = game.pushes()
+  for tried, push in pushes {
+    invariant is_charged(at_first, left) and Game.turn.calls.size == tried
+    invariant every goal: Int {
+      if low < goal <= best and game.mover() is some(side) { can_secure(game, side, 1, goal) }
+    }
+
+    invariant every other in pushes[..tried] {
+      if game.turn(other) is some(turn) { appraise(turn.after, turn.side) <= best }
+    }
+
+    left = max(left - 1, 0)
+    turn = game.turn(push) else panic("a listed push is allowed")
+    best = max(best, appraise(turn.after, turn.side))
     if best >= high { break }
   }
 
@@ -226,12 +384,14 @@ fn score_game(game: Game, depth: Int, low: Int, high: Int) -> Int {
 }
 
 // Trying good turns first lets the search skip more of the bad ones.
-fn promising_first(game: Game, pushes: [Push]) -> List<Turn> {
+fn promising_first(game: Game, pushes: [Push], edit left: Size) -> List<Turn> {
+  claim is_charged(old left, left) and result.size <= Game.turn.calls.size == pushes.size
   claim every turn in result { game.turn(turn.push) == turn }
   claim every push in pushes {
     if game.turn(push) is some(turn) { result.has(turn) }
   }
 
+  left = max(left - pushes.size, 0)
   var turns = pushes.filter_map(push => game.turn(push))
   turns.sort_by(turn => -appraise(turn.after, turn.side))
   turns

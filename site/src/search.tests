@@ -1,6 +1,8 @@
+import ./bout { Bout, Record, Setup }
 import ./opening
 import ./rule_set { RuleSet }
 import ./sketches { game_of, push_of, sketch, turn_of }
+import ./visits { crossroads }
 
 fn chosen_turn(game: Game, depth: Int, seed: Int) -> Turn {
   push = best_push(game, depth, seed) else panic("the search found no push")
@@ -130,6 +132,45 @@ test "every rival, and a hint, wins at once by a shove" (seed: Int) {
   for depth in [1, 3, 4, 5] {
     expect chosen_turn(game, depth, seed).after.standing == :won(:gold)
   }
+}
+
+fn game_after(seed: Int, rules: RuleSet, pushes: Str) -> Game {
+  record = Record { setup: Setup { seed, rules }, pushes: pushes.words().list().map(push_of) }
+  Bout.replay(record).game
+}
+
+test "with Gold stuck, it wins with its third push under Classic and its second under Rough" {
+  set_time_limit(120s)
+  classic = "B3-B2 E3-E2 C3-D3 F3-A3 B2-C2 B4-A4 B2-B1 D2-C2 D3-D2 D3-D2 B1-B2 E4-E5 C4-C3 F2-F1 "
+    + "C3-B3 A3-A2 B2-B3"
+  rough = "E4-D4 F3-F4 D4-C4 B3-B4 A3-B3 D3-C3 A2-A1 D4-C4 A1-N C3-C2 N-D1 B2-B1 D1-E1 E2-E1 B1-N "
+    + "C2-C1 B4-B5"
+  (start, total, replies) = each(
+    (game_after(20237, :classic, classic), 122, 3),
+    (game_after(365771, :rough, rough), 116, 2),
+  )
+  expect start.planet.total() == total
+  var game = start
+  for number in 0..replies {
+    expect game.mover() == :teal
+    turn = chosen_turn(game, 5, number)
+    if game.planet.total() == 116 and number == 0 {
+      expect ["C2-B2", "C2-C3"].map(push_of).has(turn.push)
+    }
+
+    game = turn.after
+  }
+
+  expect game.standing == :won(:teal)
+}
+
+// The best push here is different at each depth.
+test "with too small an allowance, it makes the push of the last search that it finished" {
+  set_time_limit(120s)
+  game = game_after(1, :classic, crossroads)
+  (allowance, depth, push) =
+    each((0, 3, "B4-B5"), (2_000, 3, "B4-B5"), (7_000, 4, "A2-F2"), (full_allowance, 5, "A2-A3"))
+  expect choose(game, 5, 12, allowance).map(it => (it.depth, it.push)) == (depth, push_of(push))
 }
 
 fn worth_with(piles: Str) -> Int {

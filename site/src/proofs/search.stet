@@ -1,5 +1,44 @@
-// Lemmas for the search's claims. Each is an induction on the depth.
+// What the search's claims need: the terms in which its work is counted, and lemmas, each of which
+// is an induction on the depth.
 part of search
+
+spec fn has_no_more_than_a_deal(game: Game) -> Bool {
+  game.planet.aboard(:gold) <= 7 and game.planet.aboard(:teal) <= 7
+}
+
+// Each push that has been followed has come out of the allowance.
+spec fn is_charged(at_first: Int, left: Int) -> Bool {
+  left == max(at_first - Game.turn.calls.size, 0)
+}
+
+// What it would take to try everything, with seven boulders that each have six pushes.
+spec fn most_followed(depth: Int) -> Int {
+  if depth <= 0 { 0 } else if depth == 1 { 42 } else if depth == 2 { 1_806 } else { 75_894 }
+}
+
+// Only a look of three pushes or fewer goes on once the allowance has run out.
+spec fn is_in_bounds(game: Game, depth: Int, allowance: Int) -> Bool {
+  limit = if depth < 3 {
+    most_followed(depth)
+  } else if allowance == 0 {
+    0
+  } else {
+    allowance + most_followed(3)
+  }
+
+  if has_no_more_than_a_deal(game) { Game.turn.calls.size <= limit } else { true }
+}
+
+// The same, once some of a game's pushes have been tried.
+spec fn is_on_course(game: Game, depth: Int, allowance: Int, tried: Int) -> Bool {
+  limit = if depth <= 3 {
+    42 + tried * most_followed(depth - 1)
+  } else {
+    allowance + most_followed(3)
+  }
+
+  if has_no_more_than_a_deal(game) { Game.turn.calls.size <= limit } else { true }
+}
 
 proof fn one_sides_gain_is_the_others_loss(game: Game, side: Side, depth: Int, score: Int) {
   claim can_secure(game, side, depth, score) != can_secure(game, side.other(), depth, 1 - score)
@@ -73,7 +112,7 @@ proof fn a_win_is_a_score(game: Game, side: Side, depth: Int, pushes: Int) {
   }
 
   prove game.pushes().size > 0
-  first = game.pushes()[0]
+  first = game.pushes().first() else return
   prove game.allows(first)
   prove game.turn(first) is not none
   sample = game.turn(first) else return
