@@ -69,6 +69,20 @@ test "two tabs that are both thinking make just one reply" with test_tabs {
   expect headline(tab) == "Your push" and headline(other) == "Your push"
 }
 
+test "a rival's reply is dropped if another tab has undone the push, though this one hasn't heard"
+    with test_tabs {
+  tab = open_game(rival: :comet)
+  start_push(tab, "E3-E2")
+  expect becomes_true(10s, () => headline(tab) == "Comet is thinking…")
+  undone = json.encode(record_of("", :comet))
+  tab.store(:unsent, "game", undone, is_heard: false)
+  wait(3s)
+  expect tab.stored(:unsent, "game") == undone
+  for it in [tab, open_tab("/")] {
+    expect past(it) == ["No pushes yet."] and headline(it) == "Your push"
+  }
+}
+
 test "a tab in the background doesn't reply in the middle of a person's wave" with test_tabs {
   set_time_limit(120s)
   tab = open_game(pushes: "E4-E5 B2-B1 E5-S B1-C1", rival: :pebble)
