@@ -83,6 +83,67 @@ test "a rival's reply is dropped if another tab has undone the push, though this
   }
 }
 
+// What a person can do to leave a position in which Pebble is to push, or has just pushed.
+type Leaving = undo | new_game | another_push
+
+fn leave(tab: BrowserTab, way: Leaving) {
+  match way {
+    :undo => tab.click("Undo")
+    :new_game => for control in ["New game", "Two boulders", "Start"] { tab.click(control) }
+    :another_push => {
+      tab.click("Undo")
+      start_push(tab, "C2-C1")
+    }
+  }
+
+  wait(3s)
+}
+
+// A browser has no lock on its storage, so a slow tab's save can land at any time after it looked.
+test "whatever a person does outlasts a reply that's saved after it" with test_tabs {
+  set_time_limit(180s)
+  tab = open_game(rival: :pebble)
+  start_push(tab, "A2-A1")
+  _ = push_number(tab, 2)
+  reply = tab.stored(:unsent, "game")
+  leave(tab, Leaving.all[each(0..Leaving.all.size)])
+  shown = tab.screen()
+  tab.store(:unsent, "game", reply)
+  wait(3s)
+  expect tab.screen() == shown
+  tab.reload()
+  expect tab.screen() == shown
+}
+
+test "whatever a person does in another tab outlasts a reply, whenever it goes unheard"
+    with test_tabs {
+  set_time_limit(180s)
+  tab = open_game(rival: :pebble)
+  start_push(tab, "A2-A1")
+  wait(each(0ms, 600ms, 805ms))
+  (record, pushes) = each(
+    (record_of("", :friend, head_start: :two_boulders), "No pushes yet."),
+    (record_of("C2-C1 C3-C2", :pebble), "Pebble C3 → C2, You C2 → C1"),
+  )
+  tab.store(:unsent, "game", json.encode(record), is_heard: false)
+  wait(3s)
+  expect tab.stored(:unsent, "game") == json.encode(record)
+  expect past(tab).map(line => line.cut_text(" flung").0).join(", ") == pushes
+}
+
+test "a rival plays on while nothing can be saved" with test_tabs {
+  tab = open_game(rival: :pebble)
+  if each(false, true) {
+    start_push(tab, "C2-C1")
+    _ = push_number(tab, 2)
+    tab.click("Undo")
+  }
+
+  tab.set_storage_full(true)
+  start_push(tab, "A2-A1")
+  expect push_number(tab, 2).starts_with("Pebble") and past(tab)[1] == "You A2 → A1"
+}
+
 test "a tab in the background doesn't reply in the middle of a person's wave" with test_tabs {
   set_time_limit(120s)
   tab = open_game(pushes: "E4-E5 B2-B1 E5-S B1-C1", rival: :pebble)
