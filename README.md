@@ -19,6 +19,10 @@ The game is kept in the browser from its first push, or from when you start a ne
 crash. Until a game has first been kept, tabs may show different deals. After that, every tab shows the
 same game. A hidden tab is silent, and a save that can't be read gives a new game.
 
+A rival's reply never undoes what a person did, in any tab. A tab looks at the kept game again before
+it replies, and follows it if it has moved on. A person's last push, Undo or new game is also kept
+under a key of its own, so a reply that's saved too late to have seen it doesn't count.
+
 With reduced motion, the planet doesn't spin, and the picture cuts straight to each pick, push and wave.
 
     stet run --watch    # serves the page

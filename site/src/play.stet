@@ -2,7 +2,7 @@
 // at a time, so nothing is lost if that's interrupted.
 import storage
 import ./background { Background }
-import ./bout { Bout, Record, Setup }
+import ./bout { Act, Bout, Record, Setup }
 import ./game { Turn }
 import ./grid { Cell }
 import ./head_start { HeadStart }
@@ -21,9 +21,15 @@ const wave_time = 1s
 // An instant reply would be hard to tell from one's own push.
 const thinking_pause = 400ms
 
+// The page hears nothing while it searches, from a person or from another tab.
+const catching_up_time = 50ms
+
 // `:unsent` is the area that outlasts a crash. Earlier versions kept the game in `:local`.
 live saved_earlier = storage.slot("game", Record {})
 live saved = storage.slot("game", Record {}, area: :unsent, on.outside_change: follow(saved_bout()))
+
+// No rival saves here, so this outlasts any reply.
+live last_act = storage.slot("act", Act {}, area: :unsent, on.outside_change: follow(saved_bout()))
 
 pub var bout = saved_bout()
 pub var selected: Cell? = none
@@ -52,11 +58,16 @@ pub live options = @bout.game.pushes()
 pub live preview = @options.first_where(turn => turn.push.to == @pointed)
 
 fn saved_bout() -> Bout {
-  found = @saved.found else @saved_earlier.found
+  found = @saved.found.map(it => it.unless_overtaken(@last_act.value)) else @saved_earlier.found
   Bout.replay(found else Record { setup: Setup { seed: new_seed(), rules: :rough } })
 }
 
-fn save() { @saved.set(@bout.record()) }
+// The game goes first, so a tab that has heard of this act has heard of its game too.
+fn save_act() {
+  record = @bout.record()
+  @saved.set(record)
+  @last_act.change(it => it = Act { number: it.number + 1, record })
+}
 
 fn new_seed() -> Int { Random.below(1_000_000) }
 
@@ -94,7 +105,7 @@ pub fn can_select(cell: Cell) -> Bool {
 pub fn choose(cell: Cell) {
   sound.wake()
   if option_at(cell) is some(turn) {
-    make_push(turn.push)
+    if make_push(turn.push) { save_act() }
   } else {
     is_new = @selected != cell and can_select(cell)
     let_go()
@@ -129,19 +140,19 @@ pub action hint() {
 pub fn undo() {
   if not @bout.can_undo() { return }
   show(@bout.undone())
-  save()
+  save_act()
 }
 
 pub fn start(rival: Rival, first: Side, rules: RuleSet, head_start: HeadStart) {
   show(Bout(Setup { seed: new_seed(), rival, first, rules, head_start }))
-  save()
+  save_act()
 }
 
-fn make_push(push: Push) {
-  if not @bout.play(push) { return }
+fn make_push(push: Push) -> Bool {
+  if not @bout.play(push) { return false }
   let_go()
-  save()
   play_out()
+  true
 }
 
 task reply {
@@ -149,8 +160,16 @@ task reply {
   restart on @bout
 
   depth = @bout.setup.rival.depth else return
+  asked = @bout
   await sleep(thinking_pause)
-  if await find_push(depth) is some(push) { make_push(push) }
+  push = await find_push(depth) else return
+
+  // This tab may be late to hear that the game has moved on. If it has, these follow it.
+  @last_act.read_again()
+  @saved.read_again()
+  if @bout == asked and make_push(push) {
+    @saved.set(Record { ..@bout.record(), answers_act: @last_act.value.number })
+  }
 }
 
 // A worker does the search, so that the planet keeps spinning. If none can start, the page does it.
@@ -166,7 +185,11 @@ fn find_push(depth: Int) -> Push? {
   match answer {
     :found(push) => push
     :canceled => none
-    else => search.best_push(game, depth, seed)
+    else => {
+      push = search.best_push(game, depth, seed)
+      await sleep(catching_up_time)
+      push
+    }
   }
 }
 
