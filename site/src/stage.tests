@@ -64,6 +64,33 @@ test "a boulder can be picked and pushed on the planet itself" {
   expect past(tab) == ["Gold F3 → F2"]
 }
 
+fn open_calm_game() -> BrowserTab {
+  tab = open_game(rules: :rough)
+  tab.set_reduced_motion(true)
+  tab.reload()
+  wait(250ms)
+  tab
+}
+
+test "with reduced motion, a slow double click only picks a boulder" {
+  (name, right, down) = each(("F3", -150.0, 10.0), ("A2", 150.0, -90.0))
+  tab = open_calm_game()
+  click(tab, right, down)
+  wait(400ms)
+  click(tab, right, down)
+  wait(1100ms)
+  expect past(tab) == ["No pushes yet."] and tab.attribute(square(name), "aria-pressed") == "true"
+}
+
+test "a quick click on another spot counts" {
+  tab = open_calm_game()
+  click(tab, -150.0, 10.0)
+  wait(300ms)
+  click(tab, 0.0, -84.0)
+  wait(1100ms)
+  expect past(tab) == ["Gold F3 → F2"]
+}
+
 test "the forecast follows the cell that turns under a resting pointer" {
   tab = open_game()
   face(tab, "E3")
