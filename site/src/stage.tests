@@ -82,6 +82,51 @@ test "with reduced motion, a slow double click only picks a boulder" {
   expect past(tab) == ["No pushes yet."] and tab.attribute(square(name), "aria-pressed") == "true"
 }
 
+// What clicks can change: the boulder that's picked, and the saved game.
+fn choices_on(tab: BrowserTab) -> (List<Text>, Text?) {
+  (tab.texts(css(`.square[aria-pressed="true"], .target`)), tab.stored(:unsent, "game"))
+}
+
+test "more clicks on one spot, each within half a second, do no more than the first did" {
+  set_time_limit(180s)
+  tab = open_calm_game()
+  tab.set_reduced_motion(each(true, false))
+  var rng = random.new(1), effects = 0
+  for round in 0..10 {
+    // Half of the first clicks can push, and the rest can pick.
+    if round % 2 == 0 { tab.click(square("F3")) }
+    wait(750ms)
+    (right, down) = (360.0 * (rng.float() - 0.5), 240.0 * (rng.float() - 0.5))
+    before = choices_on(tab)
+    click(tab, right, down)
+    first = choices_on(tab)
+    effects += Int(first != before)
+    for _ in 0..2 {
+      // A hand slips a little, and may be slow to let go.
+      wait(100ms * (1 + rng.below(5)))
+      point(tab, right + 6.0 * rng.float(), down + 6.0 * rng.float())
+      tab.pointer_down()
+      wait(100ms * rng.below(3))
+      tab.pointer_up()
+      expect choices_on(tab) == first
+    }
+
+    for key in ["u", "escape"] { tab.press(key) }
+  }
+
+  expect effects >= 5
+}
+
+test "a second click on the same spot counts after half a second" {
+  tab = open_calm_game()
+  click(tab, -150.0, 10.0)
+  wait(550ms)
+  expect forecast_on(tab) == "F3 → E3"
+  click(tab, -150.0, 10.0)
+  wait(1100ms)
+  expect past(tab) == ["Gold F3 → E3"]
+}
+
 test "a quick click on another spot counts" {
   tab = open_calm_game()
   click(tab, -150.0, 10.0)
