@@ -7,7 +7,8 @@ by Classic or Rough rules, and with a head start for Gold if the sides are unequ
 
 Click a boulder and then a lit cell, on the planet or on the flat map. Each lit cell on the map shows
 the total that the push would end on, and the boulders that each side would lose. Drag the planet to
-look round it. On the map, the arrow keys move and Enter picks. U undoes, H gives a hint, N starts a
+look round it. Another click on the same spot of the planet, within half a second of the last, does
+nothing. On the map, the arrow keys move and Enter picks. U undoes, H gives a hint, N starts a
 new game and ? shows the rules. After a hint on the map, Enter makes its push.
 
 Once a boulder is picked, the map tags each of its shoves, and both map and planet show where the
@@ -218,4 +219,5 @@ It's all in site/src. The scripts in test/ and slow/ play the built site in Chro
 | sketches.tests, visits.tests | Helpers for tests |
 
 The page uses Stet's look, icons, dialog, shortcuts and gestures. It leaves out extra/undo, because a
-game is saved as its pushes, and playing fewer of them back gives an Undo that outlasts a reload.
+game is saved as its pushes, and playing fewer of them back gives an Undo that outlasts a reload. It
+leaves out gestures' `Taps`, whose double click is shorter than half a second, and ends at two clicks.

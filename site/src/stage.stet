@@ -10,9 +10,14 @@ import ./picture/scene { Gaze, Scene, Sprite, ghost }
 import ./picture/sky
 import ./play
 
+// A press repeats a click if it starts this soon after it, and this many pixels from it or fewer.
+const repeat_ms = 500.0
+const repeat_reach = 24.0
+
 var scene = Scene {}
 var pointers = gestures.Pointers()
-var taps = gestures.Taps()
+var last_click: PointerEvent? = none
+var is_repeating = false
 var is_hovering = false
 var last_move = PointerEvent {}
 
@@ -135,10 +140,20 @@ fn move_pointer(event: PointerEvent) {
   @scene.drag(motion.dx / scale, motion.dy / scale)
 }
 
-// The planet turns to a boulder that's clicked, so the second half of a double click is ignored. It
+fn press_pointer(event: PointerEvent) {
+  if event.button != 0 { return }
+  @pointers.press(event)
+  @is_repeating = @last_click is some(last)
+    and event.time_stamp - last.time_stamp <= repeat_ms
+    and (event.client_x - last.client_x).hypot(event.client_y - last.client_y) <= repeat_reach
+}
+
+// The planet turns to a boulder that's clicked, so a click that repeats the last is ignored. It
 // would land on some other cell.
 fn lift_pointer(event: PointerEvent) {
-  if not @pointers.lift(event) or @taps.is_double(event) { return }
+  if not @pointers.lift(event) { return }
+  @last_click = event
+  if @is_repeating { return }
   if cell_under(event) is some(cell) { play.choose(cell) } else { play.let_go() }
 }
 
@@ -150,7 +165,7 @@ pub view Stage() {
       play.pointed is some(cell) and (play.can_select(cell) or play.preview is not none)
     }
     on.mount={await animate(element)}
-    on.pointerdown={if event.button == 0 { @pointers.press(event) }}
+    on.pointerdown={press_pointer(event)}
     on.pointermove={move_pointer(event)}
     on.pointerup={lift_pointer(event)}
     on.pointercancel={@pointers.cancel(event)}
