@@ -276,6 +276,32 @@ test "a phone shows the planet, the whole map and the forecast together, either 
   expect boxes.size == 5 and tab.bounding_box(css("canvas")).height >= 160.0
 }
 
+test "a tablet or a small window shows the planet, the total, the map and the forecast together" {
+  set_time_limit(300s)
+  tab = open_blank_tab()
+  if each(false, true) { tab.add_touch_screen() }
+  head_start = each(HeadStart.even, HeadStart.two_boulders)
+  tab.store(
+    :local,
+    "game",
+    json.encode(record_of("", :friend, rules: :rough, head_start: head_start)),
+  )
+  tab.set_frame_rate(4)
+  tab.visit("/")
+  tab.click(square("A2"))
+  for (width, height) in [
+    (768, 1024), (820, 1180), (800, 600), (683, 650), (390, 664), (390, 800), (844, 390),
+    (1024, 768),
+  ] {
+    tab.resize(width, height)
+    tab.focus(square("B2"))
+    expect forecast_on(tab) == "A2 → B2" and not tab.overflows_horizontally(css("html"))
+    boxes = tab.bounding_boxes(css("h1, canvas, .total, .pole, .advice"))
+    expect boxes.size == 6 and boxes.all(box => 0.0 <= box.y <= F64(height) - box.height)
+    expect tab.bounding_box(css("canvas")).height >= 110.0
+  }
+}
+
 // Stet draws its notices outside `main`, in colors of their own. A test can read only a canvas's
 // colors, so this one reads the rules.
 test "no background of the page's gets behind a notice's text" {
