@@ -108,6 +108,8 @@ async function openTab(browser, url, landmark) {
     click: (selector, text = "") => tab.run(
       `${all(selector)}.find(it => it.textContent.includes(${JSON.stringify(text)})).click()`),
 
+    point: selector => tab.run(`${all(selector)}[0].dispatchEvent(new PointerEvent("pointerenter"))`),
+
     async push(route) {
       for (const name of route.split("-")) await tab.click(square(name))
     },
