@@ -24,6 +24,9 @@ A rival's reply never undoes what a person did, in any tab. A tab looks at the k
 it replies, and follows it if it has moved on. A person's last push, Undo or new game is also kept
 under a key of its own, so a reply that's saved too late to have seen it doesn't count.
 
+The planet, the total, the whole map and the forecast are in view together on a phone, a tablet or in
+a window, from 360x640 upright and 683x360 on its side. The planet gets the room that the rest leave.
+
 With reduced motion, the planet doesn't spin, and the picture cuts straight to each pick, push and wave.
 
     stet run --watch    # serves the page
@@ -200,7 +203,7 @@ side's boulders.
 - That it plays on if its worker fails, or hasn't started in a second, and that a game outlasts a
   crash. That test uses a stand-in, and a real crash has been tried only by hand.
 - All that the page shows and does: the map, gauge, forecasts, pointer, keys and hints, when it saves
-  and undoes, two tabs on one game, the layout on a phone, and keeping the planet still for reduced
+  and undoes, two tabs on one game, the layout at some 200 sizes, and keeping the planet still for reduced
   motion. So is that the dialog and Play again pass on a head start, and that its missing boulders
   don't show as lost. The canvas is checked at a few pixels and by its geometry. The sounds aren't tested.
 

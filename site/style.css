@@ -9,6 +9,7 @@
   --dim: #c3bce0;
   --alarm: #ff8fa6;
   --tools-height: 32px;
+  --advice-height: 4.6rem;
   background: #0a0920;
 }
 
@@ -17,7 +18,7 @@ main {
   grid-template:
     "header header" auto
     "scores aside" auto
-    "sky aside" minmax(300px, 1fr)
+    "sky aside" minmax(90px, 1fr)
     "gauge aside" auto
     / minmax(0, 1fr) clamp(350px, 33vw, 580px);
   gap: 0.6rem 1.75rem;
@@ -35,7 +36,9 @@ h1 { font-size: 1.55rem; font-weight: 600; color: #f3ecd9 }
 .terms { display: flex; gap: 0.4rem; margin-inline-end: auto }
 .head-start { background: #fbbd3726; color: #fbbd37 }
 .tools { display: flex; gap: 0.25rem }
-aside { grid-area: aside; display: flex; flex-direction: column; gap: 0.6rem }
+
+/* The map is sized to fit this, and the key and the list run on below the screen if they must. */
+aside { grid-area: aside; container-type: size; display: flex; flex-direction: column; gap: 0.6rem }
 
 /* The ending's banner takes its room from the canvas, so that it covers no boulder. */
 .sky { grid-area: sky; position: relative; display: grid; grid-template: minmax(0, 1fr) auto / minmax(0, 1fr) }
@@ -84,14 +87,18 @@ aside { grid-area: aside; display: flex; flex-direction: column; gap: 0.6rem }
 
 .doomed { background: #e0224c; color: white; scale: 1.25 }
 
-@media (max-width: 900px) {
+/* An upright phone or tablet has one column. */
+@media (max-width: 560px), (max-width: 900px) and (height > 840px) {
   main {
-    grid-template: "header" "scores" "sky" min(56vw, 40dvh) "gauge" "aside" 1fr / minmax(0, 1fr);
+    grid-template: "header" "scores" "sky" minmax(90px, 1fr) "gauge" "chart" "advice" "key" "past" 8rem / minmax(0, 1fr);
     gap: 0.4rem;
-    padding: 0.6rem 0.7rem 1rem;
+    padding: 0.35rem 0.7rem 1rem;
     background: radial-gradient(circle at 50% 300px, #221b54, #0a0920 420px);
   }
 
+  /* This makes the rows down to the forecast fill the screen, so the planet gets what the rest leave. */
+  main::before { content: ""; grid-area: header / 1 / advice / 2; height: min(100dvh - 0.5rem, 100vw + 30rem) }
+  aside { display: contents }
   h1 { font-size: 1.25rem }
 }
 
@@ -100,40 +107,31 @@ aside { grid-area: aside; display: flex; flex-direction: column; gap: 0.6rem }
   :root { --tools-height: 44px }
 }
 
+@media (max-width: 560px), (max-height: 500px) {
+  :root { --advice-height: 3.3rem }
+}
+
 /* A head start goes under the rules' name, in the same height, so that the header gains no row. */
 @media (max-width: 1000px) {
   .terms:has(.head-start) { flex-direction: column; gap: 0 }
   .terms:has(.head-start) .badge { min-height: 0; padding: 0; background: none; font-size: 0.65rem; line-height: 1 }
 }
 
-/* On an upright phone, the planet gets the height that the map and the forecast leave. */
 @media (max-width: 560px) {
-  main {
-    grid-template-rows: auto auto clamp(130px, 100dvh - var(--tools-height) - 592px, 56vw) auto 1fr;
-    gap: 0.25rem;
-    padding-top: 0.35rem;
-  }
-
+  main { gap: 0.25rem }
   main > header { justify-content: center; gap: 0.1rem 0.5rem }
   h1 { font-size: min(1.25rem, 5.2vw) }
   .terms { margin-inline-end: 0 }
-  aside { gap: 0.3rem }
   .tools { width: 100%; justify-content: space-between; gap: 0 }
   .tools button { padding-inline: 0.45rem; gap: 0.25rem; font-size: 0.8rem }
 }
 
-/* On a phone that's on its side, they're beside it, and only the key and the list are further down. */
-@media (min-width: 561px) and (max-height: 500px) {
+/* A phone that's on its side, or a small window, has the map and the forecast beside the planet. */
+@media (min-width: 561px) and (max-height: 500px), (561px <= width <= 900px) and (max-height: 840px) {
   main {
-    grid-template:
-      "header header" auto
-      "scores aside" auto
-      "sky aside" max(130px, 100dvh - var(--tools-height) - 150px)
-      "gauge aside" auto
-      ". aside" 1fr
-      / minmax(0, 1fr) minmax(0, 1fr);
+    grid-template-columns: minmax(0, 1fr) minmax(0, 1fr);
     gap: 0.2rem 0.8rem;
-    padding: 0.2rem 0.7rem 0.6rem;
+    padding: 0.2rem 0.7rem;
     background: radial-gradient(circle at 25% 50dvh, #221b54, #0a0920 420px);
   }
 

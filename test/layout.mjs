@@ -4,13 +4,14 @@ import assert from "node:assert/strict"
 import { recordOf, square, withGame } from "./chromium.mjs"
 
 // These include both sides of each size at which the styles change.
-const widths = [360, 390, 430, 540, 560, 561, 600, 683, 768, 820, 900, 901, 1024, 1280, 1920]
+const widths = [360, 390, 430, 540, 560, 561, 600, 683, 720, 721, 768, 820, 900, 901, 1024, 1280, 1920]
 const heights = [360, 390, 500, 501, 600, 640, 664, 720, 760, 761, 840, 841, 960, 1024, 1180, 1366]
 
 // A window that's both narrow and low has no room for them all.
 const isUsual = (width, height) => height >= 640 || width >= 683 || (width > 560 && height > 500)
 
 function findFaults() {
+  for (const transition of document.getAnimations()) transition.finish()
   const faults = []
   const find = selector => document.querySelector(selector)
   const boxOf = selector => find(selector).getBoundingClientRect()
@@ -29,6 +30,7 @@ function findFaults() {
   }
 
   if (find("html").scrollWidth > find("html").clientWidth) faults.push("the page is too wide")
+  if (find(".scores").scrollWidth > find(".scores").clientWidth) faults.push("the scores spill")
   if (find(".advice").scrollHeight > find(".advice").clientHeight) faults.push("the forecast is cut")
   if (boxOf("canvas").height < 90) faults.push("the planet is too small")
   if (boxOf(".square").height < 30) faults.push("the map is too small")
@@ -37,7 +39,7 @@ function findFaults() {
 
 const faults = []
 for (const [head_start, isTouch] of [["even", false], ["even", true], ["two_boulders", true]]) {
-  const record = recordOf({ seed: 1, rival: "friend", rules: "rough", head_start })
+  const record = recordOf({ seed: 1, rival: "haumea", rules: "rough", head_start })
   await withGame(record, "working", async open => {
     const tab = await open()
     await tab.send("Emulation.setTouchEmulationEnabled", { enabled: isTouch })

@@ -293,8 +293,9 @@ test "a tablet or a small window shows the planet, the total, the map and the fo
     (768, 1024), (820, 1180), (800, 600), (683, 650), (390, 664), (390, 800), (844, 390),
     (1024, 768),
   ] {
+    tab.hover(css("h1"))
     tab.resize(width, height)
-    tab.focus(square("B2"))
+    tab.hover(square("B2"))
     expect forecast_on(tab) == "A2 → B2" and not tab.overflows_horizontally(css("html"))
     boxes = tab.bounding_boxes(css("h1, canvas, .total, .pole, .advice"))
     expect boxes.size == 6 and boxes.all(box => 0.0 <= box.y <= F64(height) - box.height)

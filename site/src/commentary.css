@@ -1,6 +1,8 @@
 /* Its height is fixed, so that the map never moves under the pointer. */
 .advice {
-  height: 4.6rem;
+  grid-area: advice;
+  flex: none;
+  height: var(--advice-height);
   padding: 0 0.8rem;
   align-content: center;
   overflow-y: auto;
@@ -13,24 +15,15 @@
 
 .key, .past { margin: 0; padding: 0; list-style: none }
 li { margin: 0 }
-.key { display: flex; flex-wrap: wrap; gap: 0.2rem 1rem; font-size: 0.76rem; color: var(--dim) }
+.key { grid-area: key; display: flex; flex-wrap: wrap; gap: 0.2rem 1rem; font-size: 0.76rem; color: var(--dim) }
 .key li { display: flex; align-items: center; gap: 0.35rem }
 .swatch { position: relative; width: 14px; height: 14px; border-radius: 3px; background: var(--ground) }
 
-.past { flex: 1 0 4rem; contain: size; overflow-y: auto; border-top: 1px solid var(--line); padding-top: 0.4rem; font-size: 0.85rem; line-height: 1.65 }
+.past { grid-area: past; flex: 1 0 4rem; contain: size; overflow-y: auto; border-top: 1px solid var(--line); padding-top: 0.4rem; font-size: 0.85rem; line-height: 1.65 }
 strong { color: var(--side) }
 em { color: var(--alarm); font-style: normal }
 
-@media (max-width: 900px) {
-  .advice, .key, .past { order: 1 }
-  .past { flex-basis: 8rem }
-}
-
-@media (max-width: 560px), (max-height: 500px) {
-  .advice { flex: none; height: 3.3rem; padding: 0 0.6rem; font-size: 0.78rem; line-height: 1.25 }
-}
-
-@media (min-width: 561px) and (max-height: 500px) {
-  .advice { order: 0 }
+@media (max-width: 560px), (max-height: 500px), (max-width: 900px) and (max-height: 840px) {
+  .advice { padding: 0 0.6rem; font-size: 0.78rem; line-height: 1.25 }
   .past { flex-basis: 8rem }
 }

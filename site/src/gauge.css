@@ -13,7 +13,7 @@ strong { font-size: 1.25rem; color: white }
   box-shadow: inset -1px 0 var(--line);
   background: var(--panel);
   color: var(--dim);
-  font-size: clamp(0.62rem, 1.9cqw, 0.85rem);
+  font-size: clamp(min(0.62rem, 3cqw), 1.9cqw, 0.85rem);
   line-height: 1.3;
   text-align: center;
   white-space: nowrap;
@@ -44,4 +44,10 @@ b { font-weight: 600 }
   p { font-size: 0.72rem }
   strong { font-size: 0.9rem }
   b { font-weight: 400 }
+}
+
+@media (max-width: 560px) and (max-height: 760px) {
+  p { line-height: 1.2 }
+  .ruler { margin-top: 0.7rem }
+  .band { padding: 0.1rem 0; line-height: 1.2 }
 }
