@@ -72,3 +72,69 @@ for (const theme of ["light", "dark"]) {
     assert.ok(await differ(tab, swatches), "the swatches look alike")
   })
 }
+
+// This runs in the page. It lists the ways to take a mark off each kind of element: by dropping a
+// class, swapping one for its opposite, or clearing a state.
+function listChanges() {
+  const opposites = { gold: "teal", teal: "gold", stacks_only: "lost", lost: "stacks_only" }
+  const changes = {}
+  let count = 0
+  for (const part of [".chart", ".key", ".scores", ".ruler"]) {
+    for (const element of document.querySelectorAll(`${part} *`)) {
+      if (element.offsetWidth * element.offsetHeight == 0) continue
+      const target = `[data-number="${element.dataset.number = count++}"]`
+      const note = (mark, attribute, value) =>
+        changes[`${part} ${mark} ${element.className}`] ??= { name: `${part} ${mark}`, target, attribute, value }
+      for (const name of element.classList) {
+        const others = [...element.classList].filter(it => it != name).join(" ")
+        note(`${element.localName}.${name}`, "class", others)
+        if (opposites[name]) note(`${element.localName}.${name} swapped`, "class", `${others} ${opposites[name]}`)
+      }
+
+      for (const state of ["aria-pressed", "aria-current"]) {
+        if (element.getAttribute(state) == "true") note(state, state, "false")
+      }
+    }
+  }
+
+  return Object.values(changes)
+}
+
+async function canBeSeen(tab, { target, attribute, value }, leastGap) {
+  const element = `document.querySelector('${target}')`
+  const set = it => tab.run(`${element}.setAttribute("${attribute}", "${it}")`)
+  const before = await tab.run(`${element}.getAttribute("${attribute}")`)
+  const box = await boxOf(tab, target)
+  const marked = await pictureIn(tab, box)
+  await set(value)
+  const unmarked = await pictureIn(tab, box)
+  await set(before)
+  return differ(tab, [marked, unmarked], leastGap)
+}
+
+// Each mark that can be seen in the usual colors has to be plain in forced ones. With a hint, these
+// two games have them all.
+const unseen = [], tried = new Set()
+for (const pushes of ["E3-E2 D4-D5 A2-A1 D5-E5 A1-F1", "E4-E5 B2-B1 E5-S B1-C1 A2-A1 D4-D5"]) {
+  await withGame(recordOf({ seed: 1, rival: "friend", rules: "rough" }, pushes), "working", async open => {
+    const tab = await openStill(open)
+    await tab.click("button", "Hint")
+    await tab.waitFor(".hinted")
+    for (const { name, ...change } of await tab.run(`(${listChanges})()`)) {
+      if (tried.has(name)) continue
+      await setTheme(tab, "usual")
+      if (!await canBeSeen(tab, change, 16)) continue
+      tried.add(name)
+      for (const theme of ["light", "dark"]) {
+        await setTheme(tab, theme)
+        if (!await canBeSeen(tab, change, 64)) unseen.push(`${name} (${theme})`)
+      }
+    }
+  })
+}
+
+for (const mark of ["target", "hinted", "stacks_only", "lost", "landing"]) {
+  assert.ok(tried.has(`.chart button.${mark}`), `no game had ${mark}`)
+}
+
+assert.equal(unseen.length, 0, `${unseen.length} marks can't be seen:\n${unseen.join("\n")}`)
