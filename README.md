@@ -27,6 +27,10 @@ under a key of its own, so a reply that's saved too late to have seen it doesn't
 The planet, the total, the whole map and the forecast are in view together on a phone, a tablet or in
 a window, from 360x640 upright and 683x360 on its side. The planet gets the room that the rest leave.
 
+In a high-contrast theme, boulders keep their sides' colors and shapes, and the rest of the map is drawn
+in the theme's. Ground where only stacks hold is dotted, and where nothing holds it's hatched. The
+picked cell is filled, a lit one has a thick border, and a hint's has a double one.
+
 With reduced motion, the planet doesn't spin, and the picture cuts straight to each pick, push and wave.
 
     stet run --watch    # serves the page
@@ -203,7 +207,7 @@ side's boulders.
 - That it plays on if its worker fails, or hasn't started in a second, and that a game outlasts a
   crash. That test uses a stand-in, and a real crash has been tried only by hand.
 - All that the page shows and does: the map, gauge, forecasts, pointer, keys and hints, when it saves
-  and undoes, two tabs on one game, the layout at some 200 sizes, and keeping the planet still for reduced
+  and undoes, two tabs on one game, the layout at some 200 sizes, forced colors, and keeping the planet still for reduced
   motion. So is that the dialog and Play again pass on a head start, and that its missing boulders
   don't show as lost. The canvas is checked at a few pixels and by its geometry. The sounds aren't tested.
 

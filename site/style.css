@@ -140,3 +140,14 @@ aside { grid-area: aside; container-type: size; display: flex; flex-direction: c
   aside { gap: 0.2rem }
   .tools button { padding-inline: 0.45rem; gap: 0.25rem; font-size: 0.8rem }
 }
+
+/* A high-contrast theme drops backgrounds and shadows. So the parts that are drawn with them opt out,
+   and use the theme's colors themselves. Only the sides and the planet keep their own. */
+@media (forced-colors: active) {
+  .stone, .risk, .sky canvas { forced-color-adjust: none }
+  .sky canvas { background: #0a0920; mask: none }
+  .stacks_only { --ground: radial-gradient(CanvasText 1px, Canvas 1.5px) 0 0 / 6px 6px }
+  .lost { --ground: repeating-linear-gradient(135deg, CanvasText 0 1.5px, Canvas 1.5px 6px) }
+  .landing::after { border-color: CanvasText }
+  .risk:not(.doomed) { background: CanvasText; color: Canvas; outline: 1px solid Canvas }
+}

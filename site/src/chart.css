@@ -86,3 +86,19 @@
   .outcome { right: 2px; bottom: 1px; gap: 0 }
   .outcome > * { line-height: 1.1 }
 }
+
+@media (forced-colors: active) {
+  .square { forced-color-adjust: none; background: var(--ground, Canvas); color: CanvasText; --dim: CanvasText }
+  .square:focus-visible { outline-color: CanvasText }
+  .reached { box-shadow: inset 0 0 0 2px CanvasText }
+  .target { box-shadow: inset 0 0 0 4px Highlight }
+  .hinted { box-shadow: inset 0 0 0 3px Highlight, inset 0 0 0 5px Canvas, inset 0 0 0 8px Highlight }
+  .forecast { box-shadow: none }
+  .forecast::after { border-width: 4px }
+  .square[aria-pressed="true"] { background: Highlight; box-shadow: none; --dim: CanvasText }
+  .left::before { border-color: CanvasText; background: Canvas }
+  .distance, .name { padding-inline: 1px; background: Canvas; line-height: 1.1 }
+  .pile, .arriving { filter: drop-shadow(0 0 1px CanvasText) drop-shadow(0 0 0 CanvasText) }
+  .square[aria-pressed="true"] .pile { filter: drop-shadow(0 0 1px Canvas) drop-shadow(0 0 1px Canvas) drop-shadow(0 0 0 Canvas) }
+  .outcome span, .shove { background: CanvasText; color: Canvas }
+}

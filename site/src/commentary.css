@@ -27,3 +27,8 @@ em { color: var(--alarm); font-style: normal }
   .advice { padding: 0 0.6rem; font-size: 0.78rem; line-height: 1.25 }
   .past { flex-basis: 8rem }
 }
+
+@media (forced-colors: active) {
+  .swatch { forced-color-adjust: none }
+  .swatch:not(.landing) { outline: 1px solid CanvasText }
+}

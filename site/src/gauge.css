@@ -51,3 +51,10 @@ b { font-weight: 600 }
   .ruler { margin-top: 0.7rem }
   .band { padding: 0.1rem 0; line-height: 1.2 }
 }
+
+@media (forced-colors: active) {
+  .band[aria-current="true"], .needle { forced-color-adjust: none }
+  .band[aria-current="true"] { border-color: Highlight; background: Highlight; color: HighlightText }
+  .needle { background: CanvasText }
+  .coming { background: Highlight }
+}

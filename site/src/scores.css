@@ -31,3 +31,10 @@ strong { color: var(--side) }
   p span { font-size: 0.75rem }
   .pips { font-size: 6px }
 }
+
+@media (forced-colors: active) {
+  strong { forced-color-adjust: none; border-radius: 2px; background: var(--side); box-shadow: 0 0 0 2px var(--side); color: #1a1433; line-height: 1 }
+  .gone { scale: 0.5 }
+  .moving { outline: 3px solid Highlight; outline-offset: -3px }
+  .pips { filter: drop-shadow(0 0 1px CanvasText) drop-shadow(0 0 0 CanvasText) }
+}
