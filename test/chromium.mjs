@@ -54,8 +54,8 @@ function launch() {
   const profile = mkdtempSync(join(tmpdir(), "egg-"))
   const flags = ["--headless", "--remote-debugging-pipe", `--user-data-dir=${profile}`]
 
-  // Chromium won't start its sandbox as root.
-  if (process.getuid() == 0) flags.push("--no-sandbox")
+  // Chromium won't start its sandbox as root, or on a machine where Stet is told to do without.
+  if (process.getuid() == 0 || process.env.STET_NO_BROWSER_SANDBOX) flags.push("--no-sandbox")
   const program = process.env.CHROME_PATH ?? process.env.CHROME ?? "chromium"
   const child = spawn(program, flags, { stdio: ["ignore", "ignore", "ignore", "pipe", "pipe"] })
   const ended = new Promise(resolve => child.on("exit", resolve))

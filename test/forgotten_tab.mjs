@@ -37,8 +37,8 @@ for (const [record, slowdown, begin] of trials) {
     for (const choice of ["A friend", "Two boulders"]) await tab.click("dialog label", choice)
     await tab.click("dialog button", "Start")
 
-    // The slow tab can't answer this until any search that it has begun is over.
-    await forgotten.run("true")
+    // The slow tab can't follow until any search that it has begun is over.
+    await forgotten.until(`document.querySelector(".scores h2").textContent == "Gold to push"`)
     await sleep(2000)
     for (const it of [forgotten, tab, await open()]) await showsNewGame(it)
   })

@@ -35,6 +35,9 @@ for (const worker of ["working", "late", "missing", "stalled"]) {
   for (const { setup, pushes, push, replies } of games) {
     await withGame(recordOf(setup, pushes), worker, async open => {
       const tab = await open()
+
+      // A small planet leaves the other scripts more of the machine.
+      await tab.resize(390, 664)
       await tab.run(stopwatch)
       await tab.push(push)
       await tab.waitFor(".ending")
