@@ -8,8 +8,8 @@ by Classic or Rough rules, and with a head start for Gold if the sides are unequ
 Click a boulder and then a lit cell, on the planet or on the flat map. Each lit cell on the map shows
 the total that the push would end on, and the boulders that each side would lose. Drag the planet to
 look round it. Another click on the same spot of the planet, within half a second of the last, does
-nothing. On the map, the arrow keys move and Enter picks. U undoes, H gives a hint, N starts a
-new game and ? shows the rules. After a hint on the map, Enter makes its push.
+nothing. On the map, the arrow keys move and Enter picks. U undoes, H gives a hint, N starts a new
+game and ? shows the rules. After a hint on the map, Enter makes its push.
 
 Once a boulder is picked, the map tags each of its shoves, and both map and planet show where the
 other boulder would land. On the planet that's a ghost with the cell's name, which hangs over the
@@ -104,8 +104,8 @@ search does the first three in full, and then starts again one push deeper each 
 in just two cases, and neither depends on the clock.
 
 - It has found a win that it can force. Looking further couldn't find a quicker one.
-- It has tried 750,000 pushes in all. It then drops the depth that it's on, unless that's in its last
-  three-push line, and makes the best push of the depth before.
+- It has tried 600,000 pushes in all, which it checks whenever a line has three or more to go. It then
+  gives up the depth that it's on, and makes the best push of the depth before.
 
 No reply or hint should take over five seconds. A worker gets one second to start, and if it hasn't,
 the page does that search itself.
@@ -153,9 +153,9 @@ the page does that search itself.
 **Rivals and hints** both come from one search.
 
 - While a game is on, the search always finds an allowed push, unless it runs out of stack.
-- With at most seven boulders a side, it never tries more than 830,000 pushes. How many seconds that
+- With at most seven boulders a side, it never tries more than 680,000 pushes. How many seconds that
   takes is only measured.
-- It looks as far as it's asked, unless it has found a forced win or tried its 750,000 pushes. Even
+- It looks as far as it's asked, unless it has found a forced win or tried its 600,000 pushes. Even
   then it looks at least three ahead.
 - As far as it looks, it takes the quickest win that it can force. It avoids a forced loss if it can,
   and otherwise puts it off for longest. Both are counted in pushes, under either set of rules.
@@ -189,9 +189,10 @@ side's boulders.
   Comet went 142-44-14 against Pebble, and Haumea 25-4-1 against Pebble and 39-16-5 against Comet.
 - How long Haumea thinks. It played 1,000 games as JavaScript, under both sets of rules, against a
   Gold that pushed at random or as Pebble does. Of its 14,463 searches, half took under 0.1 seconds,
-  and just 4 ran out of pushes, each of which looked four ahead. The slowest were then timed on the
-  page, in Chromium on four cores. **The slowest reply took 2.2 seconds,** with or without a worker,
-  and 3.1 when the worker's script never arrived. slow/longest_thoughts.mjs times those again.
+  and just 6 reached the 600,000, each of which looked four ahead. The 14 slowest were then timed on
+  the page, in Chromium on four cores, with and without a worker. They took from 2 seconds up, and
+  **the slowest reply took 3.5 seconds.** A worker's script that never arrives adds one more.
+  slow/longest_thoughts.mjs times four of them again.
 - What a head start is worth was measured by hand too. These are Pebble's wins, losses and draws as
   Gold, in 100 games against Comet.
 
@@ -207,9 +208,10 @@ side's boulders.
 - That it plays on if its worker fails, or hasn't started in a second, and that a game outlasts a
   crash. That test uses a stand-in, and a real crash has been tried only by hand.
 - All that the page shows and does: the map, gauge, forecasts, pointer, keys and hints, when it saves
-  and undoes, two tabs on one game, the layout at some 200 sizes, forced colors, and keeping the planet still for reduced
-  motion. So is that the dialog and Play again pass on a head start, and that its missing boulders
-  don't show as lost. The canvas is checked at a few pixels and by its geometry. The sounds aren't tested.
+  and undoes, two tabs on one game, that a late reply undoes nothing, the layout at some 200 sizes,
+  forced colors, and keeping the planet still for reduced motion. So is that the dialog and Play again
+  pass on a head start, and that its missing boulders don't show as lost. The canvas is checked at a
+  few pixels and by its geometry. The sounds aren't tested.
 
 ## The code
 

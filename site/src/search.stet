@@ -16,7 +16,7 @@ const beyond_any_score = 1_000_000
 // A search always looks this far ahead, if it's asked to. It looks further only until it has
 // followed its allowance of pushes, which takes about two seconds.
 const sure_depth = 3
-const full_allowance = 750_000
+const full_allowance = 600_000
 
 const boulder_score = 100
 
@@ -63,7 +63,7 @@ pub fn best_push(game: Game, depth: Int, seed: Int) -> Push? {
   claim if result is some(push) { game.allows(push) }
 
   // A search's time goes on following pushes, and this many take a few seconds.
-  claim if has_no_more_than_a_deal(game) { Game.turn.calls.size <= 830_000 }
+  claim if has_no_more_than_a_deal(game) { Game.turn.calls.size <= 680_000 }
 
   choose(game, depth, seed, full_allowance)?.push
 }
