@@ -32,8 +32,8 @@ const stopwatch = `{
 }`
 
 for (const worker of ["working", "late", "missing", "stalled"]) {
-  for (const { setup, pushes, push, replies } of games) {
-    await withGame(recordOf(setup, pushes), worker, async open => {
+  await Promise.all(games.map(({ setup, pushes, push, replies }) =>
+    withGame(recordOf(setup, pushes), worker, async open => {
       const tab = await open()
 
       // A small planet leaves the other scripts more of the machine.
@@ -46,6 +46,5 @@ for (const worker of ["working", "late", "missing", "stalled"]) {
       assert.deepEqual(await tab.texts(".scores h2"), ["Haumea is King of the Egg!"])
       assert.equal(thoughts.length, replies)
       assert.ok(Math.max(...thoughts) <= 5)
-    })
-  }
+    })))
 }
