@@ -4,8 +4,8 @@ import test_tabs { becomes_true, css, open_blank_tab, open_tab, wait }
 import ./head_start { HeadStart }
 import ./rule_set { RuleSet }
 import ./visits {
-  crossroads, forecast_on, headline, make_pushes, open_game, open_saved, past, record_of, rules_on,
-  scores, square, start_push,
+  advice_on, crossroads, forecast_on, headline, make_pushes, open_game, open_saved, past, record_of,
+  rules_on, scores, square, start_push,
 }
 
 with test_tabs
@@ -348,4 +348,23 @@ test "How to play explains a head start" {
   tab.click("Rules")
   expect tab.has_text(css(".rules"), "With One boulder, Teal starts without its 3.")
   expect tab.has_text(css(".rules"), "also without the 2 that’s nearest the axis")
+}
+
+test "a push can be undone while it rolls, and is listed once it has stopped" {
+  tab = open_game()
+  start_push(tab, "C2-C1")
+  expect headline(tab) == "Rolling…" and past(tab) == ["No pushes yet."]
+  expect tab.is_disabled("Hint") and tab.is_enabled("Undo")
+  wait(1s)
+  expect headline(tab) == "Teal to push" and past(tab) == ["Gold C2 → C1"]
+  expect advice_on(tab).starts_with("Pick a teal boulder.")
+}
+
+test "muting one tab mutes another" {
+  tab = open_game()
+  other = open_tab("/")
+  other.set_frame_rate(4)
+  expect other.is_visible("Mute")
+  tab.click("Mute")
+  expect other.is_visible("Unmute")
 }

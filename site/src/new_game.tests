@@ -123,3 +123,25 @@ test "a game that's over warns of no next band, until it's undone" {
   tab.click("Undo")
   expect tab.count(css(".chart .risk")) > 0 and tab.has_text(css(".margin"), "less to reach")
 }
+
+test "a draw is forecast, and ends with no crown" {
+  tab = open_game(pushes: "A2-B2 C3-C2 E4-E5 D4-D5 B2-B3")
+  tab.click(square("F4"))
+  tab.hover(square("F3"))
+  expect advice_on(tab)
+    == "F4 → F3 flings off 1 gold and 3 teal in 2 waves. The total ends on 100, which is Whirling. "
+      + "It’s a draw."
+  tab.click(square("F3"))
+  wait(4s)
+  expect tab.count(css(".ending")) == 1 and tab.count(css(".crown")) == 0
+  expect advice_on(tab) == "The game is over. Play again, or undo to try another ending."
+}
+
+test "Play again keeps the side that pushes first" {
+  tab = open_game(pushes: "B4-B5 A2-A1 B2-B3 E4-E3", first: :teal)
+  expect headline(tab) == "Teal is King of the Egg!" and tab.count(css(".crown.teal")) == 1
+  tab.click("Play again")
+  expect headline(tab) == "Teal to push" and past(tab) == ["No pushes yet."]
+  tab.click("New game")
+  expect tab.is_checked("Teal pushes first")
+}

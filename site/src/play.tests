@@ -252,3 +252,28 @@ test "a rival and a hint play by the game's rules" with test_tabs {
     expect becomes_true(10s, () => advice_on(tab).starts_with("E5 → E4 shoves gold 2 to E3, "))
   }
 }
+
+const pebble_setup =
+  `"setup":{"seed":1,"rival":"pebble","first":"gold","rules":"classic","head_start":"even"}`
+
+const first_act = `{"number":1,"record":{` + pebble_setup + `,"pushes":[{"from":9,"to":3}]}}`
+
+const first_reply =
+  `{` + pebble_setup + `,"pushes":[{"from":9,"to":3},{"from":13,"to":7}],"answers_act":1}`
+
+test "a push is kept as an act, and the reply with that act's number" with test_tabs {
+  tab = open_game(rival: :pebble)
+  start_push(tab, "C2-C1")
+  expect push_number(tab, 2) == "Pebble A3 → A2"
+  expect tab.stored(:unsent, "game") == first_reply and tab.stored(:unsent, "act") == first_act
+}
+
+test "a page opens on a kept reply, unless there has been a later act" with test_tabs {
+  undo = `{"number":2,"record":{` + pebble_setup + `,"pushes":[]}}`
+  (act, pushes) = each((first_act, "Pebble A3 → A2, You C2 → C1"), (undo, "No pushes yet."))
+  tab = open_saved(none)
+  tab.store(:unsent, "game", first_reply, is_heard: false)
+  tab.store(:unsent, "act", act, is_heard: false)
+  tab.reload()
+  expect past(tab).join(", ") == pushes and headline(tab) == "Your push"
+}

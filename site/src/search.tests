@@ -173,6 +173,18 @@ test "with too small an allowance, it makes the push of the last search that it 
   expect choose(game, 5, 12, allowance).map(it => (it.depth, it.push)) == (depth, push_of(push))
 }
 
+test "in one of its longest searches, Haumea uses up its allowance and looks four ahead" {
+  set_time_limit(300s)
+  pushes =
+    "B2-B1 E3-D3 B3-A3 F3-F4 B4-B3 E2-F2 A3-A2 A3-A2 B1-C1 C2-C1 D3-D2 E4-E5 D2-D1 E5-S C4-C5"
+  game = game_after(705, :rough, pushes)
+  expect game.planet.total() == 113
+
+  // The page's seed is the deal's, plus the pushes so far.
+  choice = choose(game, 5, 705 + 15, full_allowance) else panic("the game is on")
+  expect (choice.depth, choice.push) == (4, push_of("D1-N")) and not is_win(game, choice)
+}
+
 fn worth_with(piles: Str) -> Int {
   appraise(game_of("A1:g1 C1:g1 D1:g1 A5:t1 C5:t1 D5:t1 {piles}", 200), :gold)
 }

@@ -136,6 +136,26 @@ test "a quick click on another spot counts" {
   expect past(tab) == ["Gold F3 → F2"]
 }
 
+test "a quick click repeats the last from 20 pixels away, but not from 30" {
+  (slip, listed, is_picked) =
+    each((20.0, "No pushes yet.", "true"), (30.0, "Gold F3 → E3", "false"))
+  tab = open_calm_game()
+  click(tab, -150.0, 10.0)
+  wait(300ms)
+  click(tab, -150.0 - slip, 10.0)
+  wait(1100ms)
+  expect past(tab) == [listed] and tab.attribute(square("F3"), "aria-pressed") == is_picked
+}
+
+test "a click on the empty sky lets go of a boulder" {
+  tab = open_calm_game()
+  tab.click(square("A2"))
+  expect tab.count(css(".target")) == 4
+  click(tab, -370.0, -240.0)
+  wait(1100ms)
+  expect tab.count(css(".target")) == 0 and past(tab) == ["No pushes yet."]
+}
+
 test "the forecast follows the cell that turns under a resting pointer" {
   tab = open_game()
   face(tab, "E3")

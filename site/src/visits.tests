@@ -8,6 +8,7 @@ import json
 import test_tabs { BrowserTab, css, open_blank_tab, wait }
 import ./bout { Record, Setup }
 import ./head_start { HeadStart }
+import ./pile { Side }
 import ./rival { Rival }
 import ./rule_set { RuleSet }
 import ./sketches { cell_named, push_of }
@@ -21,8 +22,9 @@ pub fn record_of(
   rival: Rival,
   rules: RuleSet = :classic,
   head_start: HeadStart = :even,
+  first: Side = :gold,
 ) -> Record {
-  setup = Setup { seed: 1, rival, rules, head_start }
+  setup = Setup { seed: 1, rival, first, rules, head_start }
   Record { setup, pushes: pushes.words().list().map(push_of) }
 }
 
@@ -31,8 +33,9 @@ pub fn open_game(
   rival: Rival = :friend,
   rules: RuleSet = :classic,
   head_start: HeadStart = :even,
+  first: Side = :gold,
 ) -> BrowserTab {
-  open_saved(json.encode(record_of(pushes, rival, rules: rules, head_start: head_start)))
+  open_saved(json.encode(record_of(pushes, rival, rules: rules, head_start: head_start, first: first)))
 }
 
 // This saves where earlier versions did, since a blank tab can't write to `:unsent`.
