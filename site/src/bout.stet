@@ -18,20 +18,10 @@ pub data Setup {
   head_start: HeadStart = :even,
 }
 
-// Only the pushes are saved, so a game that's loaded has been through the rules again. A rival's
-// save also has the number of the last act that its tab knew of.
+// Only the pushes are saved, so a game that's loaded has been through the rules again.
+// `answers_act` is for keeping.stet, which says why.
 pub data Record { setup: Setup = Setup {}, pushes: List<Push> = [], answers_act: Int? = none }
 Record is Json
-
-// A person's push, Undo or new game, and the game that it left. Acts are numbered in order.
-pub data Act { number: Int = 0, record: Record = Record {} }
-Act is Json
-
-// The game that counts. A browser has no lock on its storage, so a reply may be saved over an act
-// that its tab hadn't yet heard of.
-pub fn Record.unless_overtaken(self, last: Act) -> Record {
-  if @answers_act is some(number) and number < last.number { last.record } else { self }
-}
 
 pub type Bout { pub readonly setup: Setup, pub readonly turns: List<Turn>, pub readonly game: Game }
   // The turns lead by the rules from the deal to the present game.

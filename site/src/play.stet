@@ -1,11 +1,11 @@
 // The page's state. A push counts, and is saved, as soon as it's made. Its waves are then shown one
 // at a time, so nothing is lost if that's interrupted.
-import storage
 import ./background { Background }
-import ./bout { Act, Bout, Record, Setup }
+import ./bout { Bout, Record, Setup }
 import ./game { Turn }
 import ./grid { Cell }
 import ./head_start { HeadStart }
+import ./keeping { kept_game }
 import ./pile { Boulder, Side }
 import ./planet { Planet, Push, Wave }
 import ./rival { Rival }
@@ -24,14 +24,9 @@ const thinking_pause = 400ms
 // The page hears nothing while it searches, from a person or from another tab.
 const catching_up_time = 50ms
 
-// `:unsent` is the area that outlasts a crash. Earlier versions kept the game in `:local`.
-live saved_earlier = storage.slot("game", Record {})
-live saved = storage.slot("game", Record {}, area: :unsent, on.outside_change: follow(saved_bout()))
+live kept = kept_game(on.outside_change: follow(kept_bout()))
 
-// No rival saves here, so this outlasts any reply.
-live last_act = storage.slot("act", Act {}, area: :unsent, on.outside_change: follow(saved_bout()))
-
-pub var bout = saved_bout()
+pub var bout = kept_bout()
 pub var selected: Cell? = none
 pub var hinted: Push? = none
 
@@ -57,16 +52,8 @@ pub live options = @bout.game.pushes()
 
 pub live preview = @options.first_where(turn => turn.push.to == @pointed)
 
-fn saved_bout() -> Bout {
-  found = @saved.found.map(it => it.unless_overtaken(@last_act.value)) else @saved_earlier.found
-  Bout.replay(found else Record { setup: Setup { seed: new_seed(), rules: :rough } })
-}
-
-// The game goes first, so a tab that has heard of this act has heard of its game too.
-fn save_act() {
-  record = @bout.record()
-  @saved.set(record)
-  @last_act.change(it => it = Act { number: it.number + 1, record })
+fn kept_bout() -> Bout {
+  Bout.replay(@kept.record() else Record { setup: Setup { seed: new_seed(), rules: :rough } })
 }
 
 fn new_seed() -> Int { Random.below(1_000_000) }
@@ -105,7 +92,7 @@ pub fn can_select(cell: Cell) -> Bool {
 pub fn choose(cell: Cell) {
   sound.wake()
   if option_at(cell) is some(turn) {
-    if make_push(turn.push) { save_act() }
+    if make_push(turn.push) { @kept.save_act(@bout.record()) }
   } else {
     is_new = @selected != cell and can_select(cell)
     let_go()
@@ -140,12 +127,12 @@ pub action hint() {
 pub fn undo() {
   if not @bout.can_undo() { return }
   show(@bout.undone())
-  save_act()
+  @kept.save_act(@bout.record())
 }
 
 pub fn start(rival: Rival, first: Side, rules: RuleSet, head_start: HeadStart) {
   show(Bout(Setup { seed: new_seed(), rival, first, rules, head_start }))
-  save_act()
+  @kept.save_act(@bout.record())
 }
 
 fn make_push(push: Push) -> Bool {
@@ -163,13 +150,8 @@ task reply {
   asked = @bout
   await sleep(thinking_pause)
   push = await find_push(depth) else return
-
-  // This tab may be late to hear that the game has moved on. If it has, these follow it.
-  @last_act.read_again()
-  @saved.read_again()
-  if @bout == asked and make_push(push) {
-    @saved.set(Record { ..@bout.record(), answers_act: @last_act.value.number })
-  }
+  @kept.catch_up()
+  if @bout == asked and make_push(push) { @kept.save_reply(@bout.record()) }
 }
 
 // A worker does the search, so that the planet keeps spinning. If none can start, the page does it.

@@ -35,7 +35,9 @@ pub fn open_game(
   head_start: HeadStart = :even,
   first: Side = :gold,
 ) -> BrowserTab {
-  open_saved(json.encode(record_of(pushes, rival, rules: rules, head_start: head_start, first: first)))
+  open_saved(
+    json.encode(record_of(pushes, rival, rules: rules, head_start: head_start, first: first))
+  )
 }
 
 // This saves where earlier versions did, since a blank tab can't write to `:unsent`.
