@@ -5,6 +5,7 @@ import ./chart { Chart }
 import ./commentary { Advice, Key, PastPushes }
 import ./gauge { Gauge }
 import ./new_game { Ending, NewGameDialog }
+import ./picking
 import ./play
 import ./rules { RulesDialog }
 import ./scores { Scores }
@@ -27,14 +28,14 @@ var is_choosing_rival = false
 var is_reading_rules = false
 
 fn press_key(event: KeyEvent) {
-  if event.key == "Escape" { play.let_go() }
+  if event.key == "Escape" { picking.let_go() }
   shortcut = @listener.press(event, commands) else return
 
   // A held key would otherwise undo a whole game.
   if event.repeat { return }
   match shortcut {
     :undo => play.undo()
-    :hint => play.hint()
+    :hint => picking.hint()
     :new_game => @is_choosing_rival = true
     :rules => @is_reading_rules = true
   }
@@ -84,7 +85,7 @@ view Toolbar() {
     <button class="ghost" disabled={not play.bout.can_undo()} on.click={play.undo()}>
       <Icon name={icons.undo_2}/>"Undo"
     </button>
-    <button class="ghost" disabled={not play.can_push} on.click={play.hint()}>
+    <button class="ghost" disabled={not play.can_push} on.click={picking.hint()}>
       <Icon name={icons.lightbulb}/>"Hint"
     </button>
     <button class="ghost" on.click={@is_reading_rules = true}>

@@ -1,9 +1,32 @@
-// Searching in a worker. It's a port so that a test can stand in for a worker that doesn't load.
+// Searching in a worker, so that the planet keeps spinning. If none can start, the page does it.
 import worker
 import ./bout { Bout, Record }
 import ./planet { Push }
 import ./search
 
+// The page hears nothing while it searches, from a person or from another tab.
+const catching_up_time = 50ms
+
+pub fn find_push(take asked: Bout, depth: Int) -> Push? {
+  seed = asked.setup.seed +% asked.turns.size
+  answer = match await Background.start() {
+    :ready => await Background.best_push(asked.record(), depth, seed)
+    :canceled => :canceled
+    else => :unavailable
+  }
+
+  match answer {
+    :found(push) => push
+    :canceled => none
+    else => {
+      push = search.best_push(asked.game, depth, seed)
+      await sleep(catching_up_time)
+      push
+    }
+  }
+}
+
+// This is a port so that a test can stand in for a worker that doesn't load.
 pub port Background {
   // A worker's script may neither arrive nor fail. Only the start has a time limit, since a search
   // that's slow in a worker would be as slow on the page, and freeze it too. The limit

@@ -1,6 +1,7 @@
 // The whole grid laid flat, as a map on which each cell is a button.
 import ./game { Turn }
 import ./grid { Cell }
+import ./picking
 import ./pile { Boulder, Side }
 import ./planet { footing }
 import ./play
@@ -14,7 +15,7 @@ var focus_column = 0
 live focused = grid.cell_at(@focus_row, @focus_column)
 
 fn note_focus(cell: Cell) {
-  play.point_at(cell)
+  picking.point_at(cell)
   @focus_row = grid.row(cell)
   if not grid.is_pole(cell) { @focus_column = grid.column(cell) }
 }
@@ -25,9 +26,9 @@ fn move_focus(down: Int, right: Int) {
 
 // A hint's push is the one that's forecast, so it should be the one that Enter makes.
 task follow_hint {
-  restart on play.hinted
+  restart on picking.hinted
 
-  push = play.hinted else return
+  push = picking.hinted else return
   if not Window.find(".square:focus", "id").is_empty() { Window.focus("cell-{push.to}") }
 }
 
@@ -59,38 +60,38 @@ pub view Chart() {
 }
 
 view Square(cell: Cell) {
-  live option = play.option_at(cell)
-  live arriving = play.options.first_where(turn => turn.shove?.landing == cell)?.shove
+  live option = picking.option_at(cell)
+  live arriving = picking.options.first_where(turn => turn.shove?.landing == cell)?.shove
   live last = play.bout.turns.last()
 
   <button
     id="cell-{cell}"
     class="plain square {footing(cell, play.planet.band()).name}"
     class.pole={grid.is_pole(cell)}
-    class.movable={play.can_select(cell)}
+    class.movable={picking.can_select(cell)}
     class.target={@option is not none}
     class.landing={@arriving is not none}
-    class.forecast={play.preview?.shove?.landing == cell}
-    class.hinted={play.hinted?.to == cell}
+    class.forecast={picking.preview?.shove?.landing == cell}
+    class.hinted={picking.hinted?.to == cell}
     class.left={@last?.push.from == cell}
     class.reached={@last?.push.to == cell or @last?.shove?.landing == cell}
     style.--distance={grid.distance(cell)}
     tabindex={if @focused == cell { 0 } else { -1 }}
     aria-label={
-      words.cell(play.planet, cell, play.is_at_risk(cell)) + words.shoves_at(play.options, cell)
+      words.cell(play.planet, cell, play.is_at_risk(cell)) + words.shoves_at(picking.options, cell)
     }
-    aria-pressed={play.selected == cell}
-    on.click={play.choose(cell)}
+    aria-pressed={picking.selected == cell}
+    on.click={picking.choose(cell)}
     on.focus={note_focus(cell)}
-    on.pointerenter={play.point_at(cell)}
-    on.pointerleave={play.point_at(none)}
+    on.pointerenter={picking.point_at(cell)}
+    on.pointerleave={picking.point_at(none)}
   >
     <span class="distance">"{grid.distance(cell)}"</span>
     if grid.is_pole(cell) { <span class="name">{grid.name(cell)}</span> }
     <span class="pile">
       for boulder in play.planet.pile(cell).boulders() { <Stone boulder={boulder}/> }
     </span>
-    if play.planet.pile(cell).boulders().any(boulder => play.is_doomed(boulder)) {
+    if play.planet.pile(cell).boulders().any(boulder => picking.is_doomed(boulder)) {
       <span class="risk doomed">"×"</span>
     } else if play.is_at_risk(cell) {
       <span class="risk">"!"</span>

@@ -1,11 +1,12 @@
 // What goes with the map: advice on the next step, a key, and the pushes so far.
+import ./picking
 import ./play
 import ./words
 
-live advice = if play.preview is some(turn) {
+live advice = if picking.preview is some(turn) {
   words.forecast(turn, play.bout.setup.rival)
-} else if play.selected is not none {
-  words.choices(play.options)
+} else if picking.selected is not none {
+  words.choices(picking.options)
 } else if play.is_over {
   "The game is over. Play again, or undo to try another ending."
 } else if play.bout.turns.last() is some(last) and last.after.mover() == last.side {

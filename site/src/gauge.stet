@@ -1,4 +1,5 @@
 // The spin bands as a ruler, with a needle at the total, and another for the push being considered.
+import ./picking
 import ./play
 import ./spin { Band, band_width }
 import ./words
@@ -23,7 +24,7 @@ pub view Gauge() {
           <span>{words.limit(mark)}</span>
         </div>
       }
-      if play.preview is some(turn) {
+      if picking.preview is some(turn) {
         <i class="needle coming" style.left="{percent_along(turn.after.planet.total())}%"></i>
       }
       <i class="needle now" style.left="{percent_along(@total)}%"></i>

@@ -4,6 +4,7 @@ import widgets/dialog
 import ./head_start { HeadStart }
 import ./pile { Side }
 import ./play
+import ./playout
 import ./rival { Rival }
 import ./rule_set { RuleSet }
 import ./words
@@ -84,7 +85,7 @@ view Choice(title: Str, blurb: Str, ...input) {
 
 // Shows once a game's last wave has played out.
 pub view Ending() {
-  if play.is_playing_out { return }
+  if playout.is_running { return }
 
   setup = play.bout.setup
   reason = words.ending(play.bout.game.standing, setup.rival) else return

@@ -2,6 +2,8 @@ import json
 import random
 import tasks
 import test_tabs { BrowserTab, becomes_true, css, open_tab, wait }
+import ./background { Background }
+import ./search
 import ./sketches { push_of, short_name }
 import ./visits {
   advice_on, crossroads, headline, open_game, open_saved, past, record_of, start_push,

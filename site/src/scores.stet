@@ -2,11 +2,12 @@
 import ./opening
 import ./pile { Side }
 import ./play
+import ./playout
 import ./words
 
-live headline = if play.shown_wave() is some(wave) {
+live headline = if playout.shown_wave() is some(wave) {
   words.wave(wave)
-} else if play.is_playing_out {
+} else if playout.is_running {
   if play.planet.slipping().is_empty() { "Rolling…" } else { "Over the limit…" }
 } else {
   words.standing(play.bout.game.standing, play.bout.setup.rival)
@@ -25,7 +26,7 @@ view Score(side: Side) {
 
   <div
     class="score {side.name}"
-    class.moving={not play.is_playing_out and play.bout.game.mover() == side}
+    class.moving={not playout.is_running and play.bout.game.mover() == side}
   >
     <p>
       <strong>{words.player(side, play.bout.setup.rival)}</strong> " "

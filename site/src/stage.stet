@@ -2,6 +2,7 @@
 import browser
 import extra/gestures
 import ./grid { Cell }
+import ./picking
 import ./picture/boulders
 import ./picture/drawing { Pen }
 import ./picture/ground
@@ -9,6 +10,7 @@ import ./picture/marks
 import ./picture/scene { Gaze, Scene, Sprite, ghost }
 import ./picture/sky
 import ./play
+import ./playout
 
 // A press repeats a click if it starts this soon after it, and this many pixels from it or fewer.
 const repeat_ms = 500.0
@@ -25,7 +27,7 @@ live gaze: Gaze = if @pointers.count() > 0 {
   :riding
 } else if shove_to_face() is some(cell) {
   :facing(cell)
-} else if play.selected is some(cell) {
+} else if picking.selected is some(cell) {
   :facing(cell)
 } else if @is_hovering and play.can_push {
   :riding
@@ -36,8 +38,8 @@ live gaze: Gaze = if @pointers.count() > 0 {
 // A shove's three cells can all be seen from above the middle one. The planet doesn't turn for a
 // pointer that's on it, which would then be on some other cell.
 fn shove_to_face() -> Cell? {
-  considered = if play.is_pointing_at_planet { none } else { play.preview }
-  turn = try (play.rolling_turn() else considered)
+  considered = if picking.is_pointing_at_planet { none } else { picking.preview }
+  turn = try (playout.rolling_turn() else considered)
   if turn.shove is none { none } else { turn.push.to }
 }
 
@@ -56,7 +58,7 @@ fn animate(canvas: HTMLCanvasElement) {
     last_frame = now
 
     // The planet can turn under a pointer that's at rest.
-    if play.is_pointing_at_planet { hover() }
+    if picking.is_pointing_at_planet { hover() }
     clear(canvas, pen)
     paint(pen, F64(canvas.client_width), F64(canvas.client_height))
   }
@@ -82,23 +84,23 @@ fn paint(pen: Pen, width: F64, height: F64) {
   paint_boulders(pen, sprites.filter(sprite => not sprite.is_near))
 
   // Crosses go over all the boulders, and only the planet itself can hide one.
-  doomed = sprites.filter(sprite => play.is_doomed(sprite.boulder))
+  doomed = sprites.filter(sprite => picking.is_doomed(sprite.boulder))
   for sprite in doomed {
     if sprite.is_behind(globe) { marks.cross_boulder(pen, sprite, sprites) }
   }
 
   ground.paint(pen, globe, play.planet)
-  for turn in play.options {
-    marks.light_cell(pen, globe, turn.push.to, turn.push.to == play.pointed)
+  for turn in picking.options {
+    marks.light_cell(pen, globe, turn.push.to, turn.push.to == picking.pointed)
   }
 
   sky.paint_ring(pen, globe, @scene.ring_angle(), true)
   paint_boulders(pen, sprites.filter(sprite => sprite.is_near))
-  for turn in play.options {
+  for turn in picking.options {
     shove = turn.shove else continue
     shoved =
       sprites.first_where(it => it.boulder == shove.boulder) else panic("each boulder has a sprite")
-    is_bright = turn.push.to == play.pointed
+    is_bright = turn.push.to == picking.pointed
     marks.show_landing(pen, shoved, ghost(globe, shove, turn.pushed), shove.landing, is_bright)
   }
 
@@ -110,7 +112,7 @@ fn paint(pen: Pen, width: F64, height: F64) {
 fn paint_boulders(pen: Pen, sprites: [Sprite]) {
   for sprite in sprites {
     boulders.paint(pen, sprite)
-    if play.selected is some(cell) and play.planet.pile(cell).top() == sprite.boulder {
+    if picking.selected is some(cell) and play.planet.pile(cell).top() == sprite.boulder {
       marks.circle_boulder(pen, sprite)
     }
   }
@@ -124,12 +126,12 @@ fn hover() {
   if @pointers.count() > 0 { return }
   cell = cell_under(@last_move)
   @is_hovering = cell is not none
-  play.point_at(cell, on_planet: true)
+  picking.point_at(cell, on_planet: true)
 }
 
 fn stop_hovering() {
   @is_hovering = false
-  play.point_at(none)
+  picking.point_at(none)
 }
 
 fn move_pointer(event: PointerEvent) {
@@ -154,7 +156,7 @@ fn lift_pointer(event: PointerEvent) {
   if not @pointers.lift(event) { return }
   @last_click = event
   if @is_repeating { return }
-  if cell_under(event) is some(cell) { play.choose(cell) } else { play.let_go() }
+  if cell_under(event) is some(cell) { picking.choose(cell) } else { picking.let_go() }
 }
 
 pub view Stage() {
@@ -162,7 +164,7 @@ pub view Stage() {
     role="img"
     aria-label="The spinning planet. The map shows the same cells."
     class.inviting={
-      play.pointed is some(cell) and (play.can_select(cell) or play.preview is not none)
+      picking.pointed is some(cell) and (picking.can_select(cell) or picking.preview is not none)
     }
     on.mount={await animate(element)}
     on.pointerdown={press_pointer(event)}
