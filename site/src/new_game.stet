@@ -2,7 +2,6 @@
 import icons { Icon }
 import widgets/dialog
 import ./head_start { HeadStart }
-import ./pile { Side }
 import ./play
 import ./playout
 import ./rival { Rival }
@@ -10,13 +9,10 @@ import ./rule_set { RuleSet }
 import ./words
 
 pub view NewGameDialog(on.close) {
-  var chosen = play.bout.setup.rival
-  var rules = play.bout.setup.rules
-  var head_start = play.bout.setup.head_start
-  var teal_starts = play.bout.setup.first == :teal
+  var setup = play.bout.setup
 
   fn start() {
-    play.start(@chosen, if @teal_starts { Side.teal } else { Side.gold }, @rules, @head_start)
+    play.start(@setup)
     on.close()
   }
 
@@ -30,9 +26,9 @@ pub view NewGameDialog(on.close) {
             name="rival"
             title={choice.title}
             blurb={choice.blurb}
-            checked={choice == @chosen}
-            autofocus={choice == @chosen}
-            on.change={@chosen = choice}
+            checked={choice == @setup.rival}
+            autofocus={choice == @setup.rival}
+            on.change={@setup.rival = choice}
           />
         }
       </fieldset>
@@ -43,8 +39,8 @@ pub view NewGameDialog(on.close) {
             name="rules"
             title={choice.title}
             blurb={choice.blurb}
-            checked={choice == @rules}
-            on.change={@rules = choice}
+            checked={choice == @setup.rules}
+            on.change={@setup.rules = choice}
           />
         }
       </fieldset>
@@ -56,17 +52,23 @@ pub view NewGameDialog(on.close) {
               <input
                 type="radio"
                 name="head-start"
-                checked={choice == @head_start}
-                on.change={@head_start = choice}
+                checked={choice == @setup.head_start}
+                on.change={@setup.head_start = choice}
               />
               <strong>{choice.title}</strong>
             </label>
           }
         </div>
-        <p class="muted odds-blurb" aria-live="polite">{@head_start.blurb}</p>
+        <p class="muted odds-blurb" aria-live="polite">{@setup.head_start.blurb}</p>
       </fieldset>
       <label>
-        <input type="checkbox" role="switch" checked={edit @teal_starts}/> "Teal pushes first"
+        <input
+          type="checkbox"
+          role="switch"
+          checked={@setup.first == :teal}
+          on.change={@setup.first = if checked { :teal } else { :gold }}
+        />
+        "Teal pushes first"
       </label>
       <footer>
         <button type="button" on.click={on.close()}>"Cancel"</button>
@@ -95,11 +97,6 @@ pub view Ending() {
       <span class="crown {side.name}"><Icon name={icons.crown}/></span>
     }
     <p>{reason}</p>
-    <button
-      class="primary"
-      on.click={play.start(setup.rival, setup.first, setup.rules, setup.head_start)}
-    >
-      "Play again"
-    </button>
+    <button class="primary" on.click={play.start(setup)}>"Play again"</button>
   </div>
 }

@@ -4,14 +4,10 @@ import ./background
 import ./bout { Bout, Record, Setup }
 import ./game { Turn }
 import ./grid { Cell }
-import ./head_start { HeadStart }
 import ./keeping { kept_game }
 import ./picking
-import ./pile { Side }
 import ./planet { Push }
 import ./playout
-import ./rival { Rival }
-import ./rule_set { RuleSet }
 
 // An instant reply would be hard to tell from one's own push.
 const thinking_pause = 400ms
@@ -40,8 +36,9 @@ pub fn undo() {
   @kept.save_act(@bout.record())
 }
 
-pub fn start(rival: Rival, first: Side, rules: RuleSet, head_start: HeadStart) {
-  show(Bout(Setup { seed: new_seed(), rival, first, rules, head_start }))
+// Starts a game that's set up like this one, on a new deal.
+pub fn start(like: Setup) {
+  show(Bout(Setup { ..like, seed: new_seed() }))
   @kept.save_act(@bout.record())
 }
 

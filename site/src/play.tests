@@ -9,6 +9,7 @@ import ./visits {
   advice_on, crossroads, headline, open_game, open_saved, past, record_of, start_push,
 }
 import ./words
+import ./rival { Rival }
 
 // Waits until the page lists this many pushes, and gives the latest.
 fn push_number(tab: BrowserTab, number: Int) -> Text {
