@@ -8,7 +8,7 @@ import ./opening
 import ./pile { Side }
 import ./planet { Patch, Push }
 
-part proofs/search
+part proofs/best_scores, proofs/pushes_followed, proofs/quickest_wins
 
 const win_score = 100_000
 const beyond_any_score = 1_000_000
@@ -27,29 +27,10 @@ const stack_bonus = 6
 // How much less a boulder is worth, for each step from the axis, if the other side has it pinned.
 const pin_cost = 5
 
-type Score = Int where -beyond_any_score < it < beyond_any_score
-
 // A push, how many pushes ahead it was the best, and its score there.
 data Choice { push: Push, depth: Int, score: Int }
 
 type OutOfAllowance {}
-
-// Whether a side can make sure of at least this score after `depth` more turns, whatever the other
-// side does. It tries every push, and is what the search is proved against.
-spec fn can_secure(game: Game, side: Side, depth: Int, score: Int) -> Bool {
-  decreases max(depth, 0)
-
-  if depth <= 0 or game.mover() is none { return appraise(game, side) >= score }
-  if game.mover() == side {
-    any push: Push {
-      game.turn(push) is some(turn) and can_secure(turn.after, side, depth - 1, score)
-    }
-  } else {
-    every push: Push {
-      if game.turn(push) is some(turn) { can_secure(turn.after, side, depth - 1, score) }
-    }
-  }
-}
 
 // The best push for the side to move, looking up to `depth` turns ahead. The seed chooses among
 // equals.
@@ -65,11 +46,11 @@ pub fn best_push(game: Game, depth: Int, seed: Int) -> Push? {
   // A search's time goes on following pushes, and this many take a few seconds.
   claim if has_no_more_than_a_deal(game) { Game.turn.calls.size <= 680_000 }
 
-  choose(game, depth, seed, full_allowance)?.push
+  deepen(game, depth, seed, full_allowance)?.push
 }
 
 // Looks one push further each time, and keeps the last search that it finished.
-fn choose(game: Game, depth: Int, seed: Int, allowance: Size) -> Choice? {
+fn deepen(game: Game, depth: Int, seed: Int, allowance: Size) -> Choice? {
   require depth > 0
   claim terminates
   claim never panics except ["deep recursion"]
@@ -86,7 +67,7 @@ fn choose(game: Game, depth: Int, seed: Int, allowance: Size) -> Choice? {
   }
 
   var left = allowance
-  var choice = try (search(game, min(depth, sure_depth), seed, edit left) catch _ {
+  var choice = try (search_one_depth(game, min(depth, sure_depth), seed, edit left) catch _ {
     panic("a search this short never gives up")
   })
 
@@ -99,7 +80,7 @@ fn choose(game: Game, depth: Int, seed: Int, allowance: Size) -> Choice? {
 
     decreases depth - choice.depth
 
-    choice = try (search(game, choice.depth + 1, seed, edit left) catch _ { break })
+    choice = try (search_one_depth(game, choice.depth + 1, seed, edit left) catch _ { break })
   }
 
   choice
@@ -109,18 +90,9 @@ fn is_win(game: Game, choice: Choice) -> Bool {
   choice.score >= win_score + game.turns_left - choice.depth
 }
 
-// Pruning loses nothing: the push keeps any score that some push could make sure of.
-spec fn is_best(game: Game, choice: Choice) -> Bool {
-  game.turn(choice.push) is some(turn)
-    and can_secure(game, turn.side, choice.depth, choice.score)
-    and every goal: Score {
-      if can_secure(game, turn.side, choice.depth, goal) {
-        can_secure(turn.after, turn.side, choice.depth - 1, goal)
-      }
-    }
-}
-
-fn search(game: Game, depth: Int, seed: Int, edit left: Size) -> Choice? fails OutOfAllowance {
+// The best push at exactly this depth.
+fn search_one_depth(game: Game, depth: Int, seed: Int, edit left: Size) -> Choice?
+    fails OutOfAllowance {
   proved require depth > 0 and (depth <= sure_depth or left > 0)
   claim terminates
   claim never panics except ["deep recursion"]
@@ -191,79 +163,6 @@ fn search(game: Game, depth: Int, seed: Int, edit left: Size) -> Choice? fails O
   }
 
   Choice { push: try best, depth, score: best_score }
-}
-
-// Whether a side can force a win in at most this many pushes, counting both sides'.
-spec fn can_win_in(game: Game, side: Side, pushes: Int) -> Bool {
-  claim if result { pushes >= 0 }
-  decreases max(pushes, 0)
-
-  if pushes <= 0 or game.mover() is none { return pushes >= 0 and game.standing == :won(side) }
-  if game.mover() == side {
-    any push: Push {
-      game.turn(push) is some(turn) and can_win_in(turn.after, side, pushes - 1)
-    }
-  } else {
-    every push: Push {
-      if game.turn(push) is some(turn) { can_win_in(turn.after, side, pushes - 1) }
-    }
-  }
-}
-
-// These claims name no score, so they don't share a mistake in `appraise`. They hold for each
-// number of pushes as far as it looked, which means that a win is the quickest, and a loss the
-// slowest.
-pub proof fn no_win_is_put_off_and_no_loss_is_hurried(
-  game: Game,
-  asked: Int,
-  seed: Int,
-  pushes: Int,
-) {
-  require 1 <= pushes <= asked <= opening.first_ice
-
-  spec looked = choose(game, asked, seed, full_allowance)?.depth else 0
-  claim if pushes <= looked
-      and best_push(game, asked, seed) is some(push)
-      and game.turn(push) is some(turn) {
-    if can_win_in(game, turn.side, pushes) { can_win_in(turn.after, turn.side, pushes - 1) }
-  }
-
-  claim if pushes <= looked
-      and best_push(game, asked, seed) is some(push)
-      and game.turn(push) is some(turn) {
-    other = turn.side.other()
-    if can_win_in(turn.after, other, pushes - 1) { can_win_in(game, other, pushes) }
-  }
-
-  choice = choose(game, asked, seed, full_allowance) else return
-  depth = choice.depth
-  turn = game.turn(choice.push) else return
-  if pushes > depth { return }
-  a_win_is_a_score(game, turn.side, depth, pushes)
-  a_win_is_a_score(game, turn.side.other(), depth, pushes)
-  a_win_is_a_score(turn.after, turn.side, depth - 1, pushes - 1)
-  a_win_is_a_score(turn.after, turn.side.other(), depth - 1, pushes - 1)
-  score = win_score + game.turns_left - pushes
-  one_sides_gain_is_the_others_loss(game, turn.side.other(), depth, score)
-}
-
-pub proof fn a_win_that_ends_the_search_is_forced(game: Game, asked: Int, seed: Int) {
-  require 1 <= asked <= opening.first_ice
-  claim if choose(game, asked, seed, full_allowance) is some(choice)
-      and game.mover() is some(side) {
-    if is_win(game, choice) { can_win_in(game, side, choice.depth) }
-  }
-
-  choice = choose(game, asked, seed, full_allowance) else return
-  side = game.mover() else return
-  a_win_is_a_score(game, side, choice.depth, choice.depth)
-  a_lower_score_is_no_harder(
-    game,
-    side,
-    choice.depth,
-    win_score + game.turns_left - choice.depth,
-    choice.score,
-  )
 }
 
 // What a turn is worth to the side that takes it, with `depth` more turns of best play. The answer

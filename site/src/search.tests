@@ -170,7 +170,7 @@ test "with too small an allowance, it makes the push of the last search that it 
   game = game_after(1, :classic, crossroads)
   (allowance, depth, push) =
     each((0, 3, "B4-B5"), (2_000, 3, "B4-B5"), (7_000, 4, "A2-F2"), (full_allowance, 5, "A2-A3"))
-  expect choose(game, 5, 12, allowance).map(it => (it.depth, it.push)) == (depth, push_of(push))
+  expect deepen(game, 5, 12, allowance).map(it => (it.depth, it.push)) == (depth, push_of(push))
 }
 
 test "in one of its longest searches, Haumea uses up its allowance and looks four ahead" {
@@ -181,7 +181,7 @@ test "in one of its longest searches, Haumea uses up its allowance and looks fou
   expect game.planet.total() == 113
 
   // The page's seed is the deal's, plus the pushes so far.
-  choice = choose(game, 5, 705 + 15, full_allowance) else panic("the game is on")
+  choice = deepen(game, 5, 705 + 15, full_allowance) else panic("the game is on")
   expect (choice.depth, choice.push) == (4, push_of("D1-N")) and not is_win(game, choice)
 }
 

@@ -1,0 +1,80 @@
+// What it means for a push to score as well as any, and two lemmas that are inductions on the
+// depth.
+part of search
+
+type Score = Int where -beyond_any_score < it < beyond_any_score
+
+// Whether a side can make sure of at least this score after `depth` more turns, whatever the other
+// side does. It tries every push, and is what the search is proved against.
+spec fn can_secure(game: Game, side: Side, depth: Int, score: Int) -> Bool {
+  decreases max(depth, 0)
+
+  if depth <= 0 or game.mover() is none { return appraise(game, side) >= score }
+  if game.mover() == side {
+    any push: Push {
+      game.turn(push) is some(turn) and can_secure(turn.after, side, depth - 1, score)
+    }
+  } else {
+    every push: Push {
+      if game.turn(push) is some(turn) { can_secure(turn.after, side, depth - 1, score) }
+    }
+  }
+}
+
+// Pruning loses nothing: the push keeps any score that some push could make sure of.
+spec fn is_best(game: Game, choice: Choice) -> Bool {
+  game.turn(choice.push) is some(turn)
+    and can_secure(game, turn.side, choice.depth, choice.score)
+    and every goal: Score {
+      if can_secure(game, turn.side, choice.depth, goal) {
+        can_secure(turn.after, turn.side, choice.depth - 1, goal)
+      }
+    }
+}
+
+proof fn one_sides_gain_is_the_others_loss(game: Game, side: Side, depth: Int, score: Int) {
+  claim can_secure(game, side, depth, score) != can_secure(game, side.other(), depth, 1 - score)
+  decreases max(depth, 0)
+
+  if depth <= 0 or game.mover() is none {
+    sum_scaled(
+      game.planet.patches,
+      -1,
+      patch => appraise_patch(patch, side),
+      patch => appraise_patch(patch, side.other()),
+    )
+    return
+  }
+
+  prove every push: Push {
+    if game.turn(push) is some(turn) {
+      can_secure(turn.after, side, depth - 1, score)
+        != can_secure(turn.after, side.other(), depth - 1, 1 - score)
+    }
+  } by {
+    if game.turn(push) is some(next) {
+      one_sides_gain_is_the_others_loss(next.after, side, depth - 1, score)
+    }
+  }
+}
+
+proof fn a_lower_score_is_no_harder(game: Game, side: Side, depth: Int, lower: Int, higher: Int) {
+  claim if lower <= higher and can_secure(game, side, depth, higher) {
+    can_secure(game, side, depth, lower)
+  }
+
+  decreases max(depth, 0)
+
+  if depth <= 0 { return }
+  prove every push: Push {
+    if game.turn(push) is some(turn)
+        and lower <= higher
+        and can_secure(turn.after, side, depth - 1, higher) {
+      can_secure(turn.after, side, depth - 1, lower)
+    }
+  } by {
+    if game.turn(push) is some(next) {
+      a_lower_score_is_no_harder(next.after, side, depth - 1, lower, higher)
+    }
+  }
+}
