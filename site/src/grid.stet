@@ -58,10 +58,13 @@ pub fn are_adjacent(a: Cell, b: Cell) -> Bool {
 }
 
 pub proof fn no_neighbor_is_left_out(cell: Cell) {
-  claim neighbors[cell].size <= 6
   claim every other: Cell {
     if are_adjacent(cell, other) { neighbors[cell].has(other) }
   }
+}
+
+pub proof fn no_cell_has_more_than_six_neighbors(cell: Cell) {
+  claim neighbors[cell].size <= 6
 }
 
 // The next cell in a straight line, after a step between two neighbors.

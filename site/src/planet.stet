@@ -163,6 +163,7 @@ pub fn Planet.pushes(self, side: Side) -> List<Push> {
 
     if patch.pile.top()?.side != side { continue }
     proof grid.no_neighbor_is_left_out(patch.cell)
+    proof grid.no_cell_has_more_than_six_neighbors(patch.cell)
     for tried, to in grid.neighbors[patch.cell] {
       invariant every push: Push {
         is_tried = push.from == done and grid.neighbors[patch.cell][..tried].has(push.to)

@@ -30,7 +30,13 @@ const pin_cost = 5
 // A push, how many pushes ahead it was the best, and its score there.
 data Choice { push: Push, depth: Int, score: Int }
 
+// How many more pushes a search may follow.
+type Allowance { left: Size }
 type OutOfAllowance {}
+
+fn Allowance.spend(edit self, pushes: Size) { @left = max(@left - pushes, 0) }
+
+fn Allowance.is_spent(self) -> Bool { @left == 0 }
 
 // The best push for the side to move, looking up to `depth` turns ahead. The seed chooses among
 // equals.
@@ -43,75 +49,72 @@ pub fn best_push(game: Game, depth: Int, seed: Int) -> Push? {
   claim (result is none) == (game.mover() is none)
   claim if result is some(push) { game.allows(push) }
 
-  // A search's time goes on following pushes, and this many take a few seconds.
-  claim if has_no_more_than_a_deal(game) { Game.turn.calls.size <= 680_000 }
+  // A search's time goes on following pushes, and this many take a few seconds. It's the allowance
+  // of 600,000 and the `most_overrun` of 75,894, rounded up.
+  claim has_followed_at_most(game, 680_000)
 
   deepen(game, depth, seed, full_allowance)?.push
 }
 
 // Looks one push further each time, and keeps the last search that it finished.
-fn deepen(game: Game, depth: Int, seed: Int, allowance: Size) -> Choice? {
+fn deepen(game: Game, depth: Int, seed: Int, allowed: Size) -> Choice? {
   require depth > 0
   claim terminates
   claim never panics except ["deep recursion"]
   claim (result is none) == (game.mover() is none)
+  claim has_followed_at_most(game, allowed + most_overrun)
+
+  // This 3 is `sure_depth`, spelled out so that a slip there breaks the claim.
   claim if result is some(choice) {
     is_best(game, choice) and min(depth, 3) <= choice.depth <= depth
   }
 
-  claim if has_no_more_than_a_deal(game) { Game.turn.calls.size <= allowance + most_followed(3) }
-
   // It looks less far than it was asked only if it has found a win, or has used its allowance.
   claim if result is some(choice) and choice.depth < depth {
-    is_win(game, choice) or Game.turn.calls.size >= allowance
+    is_win(game, choice) or Game.turn.calls.size >= allowed
   }
 
-  var left = allowance
-  var choice = try (search_one_depth(game, min(depth, sure_depth), seed, edit left) catch _ {
+  var allowance = Allowance { left: allowed }
+  first_depth = min(depth, sure_depth)
+  var choice = try (search_one_depth(game, first_depth, seed, edit allowance) catch _ {
     panic("a search this short never gives up")
   })
 
-  while choice.depth < depth and left > 0 and not is_win(game, choice) {
-    invariant is_best(game, choice) and min(depth, 3) <= choice.depth <= depth
-    invariant is_charged(allowance, left)
-    invariant if has_no_more_than_a_deal(game) {
-      Game.turn.calls.size <= allowance + most_followed(3)
-    }
-
+  while choice.depth < depth and not allowance.is_spent() and not is_win(game, choice) {
+    invariant is_best(game, choice) and first_depth <= choice.depth <= depth
+    invariant is_charged(allowed, allowance) and has_followed_at_most(game, allowed + most_overrun)
     decreases depth - choice.depth
 
-    choice = try (search_one_depth(game, choice.depth + 1, seed, edit left) catch _ { break })
+    choice = try (search_one_depth(game, choice.depth + 1, seed, edit allowance) catch _ { break })
   }
 
   choice
 }
 
-fn is_win(game: Game, choice: Choice) -> Bool {
-  choice.score >= win_score + game.turns_left - choice.depth
-}
+fn is_win(game: Game, choice: Choice) -> Bool { choice.score >= score_of_win(game, choice.depth) }
 
 // The best push at exactly this depth.
-fn search_one_depth(game: Game, depth: Int, seed: Int, edit left: Size) -> Choice?
+fn search_one_depth(game: Game, depth: Int, seed: Int, edit allowance: Allowance) -> Choice?
     fails OutOfAllowance {
-  proved require depth > 0 and (depth <= sure_depth or left > 0)
+  proved require depth > 0 and (depth <= sure_depth or not allowance.is_spent())
   claim terminates
   claim never panics except ["deep recursion"]
   claim if fails {
-    depth > sure_depth and left == 0
+    depth > sure_depth and allowance.is_spent()
   } else {
     (result is none) == (game.mover() is none)
   }
 
   claim if succeeds and result is some(choice) { choice.depth == depth and is_best(game, choice) }
-  claim is_charged(old left, left)
-  claim if has_no_more_than_a_deal(game) { Game.turn.calls.size <= old left + most_followed(3) }
+  claim is_charged(old allowance.left, allowance)
+  claim has_followed_at_most(game, old allowance.left + most_overrun)
 
   var rng = random.new(seed)
   var pushes = game.pushes()
   rng.shuffle(edit pushes)
   var best: Push? = none, best_score = -beyond_any_score
-  spec at_first = left
-  turns = promising_first(game, pushes, edit left)
+  spec at_first = allowance.left
+  turns = promising_first(game, pushes, edit allowance)
   prove if pushes.size > 0 { game.allows(pushes[0]) and game.turn(pushes[0]) is not none }
   prove every push: Push {
     if game.turn(push) is some(turn) { turns.has(turn) }
@@ -119,8 +122,8 @@ fn search_one_depth(game: Game, depth: Int, seed: Int, edit left: Size) -> Choic
 
   prove turns.is_empty() == (game.mover() is none)
   for tried, turn in turns {
-    invariant is_charged(at_first, left)
-    invariant is_on_course(game, depth, at_first, tried)
+    invariant is_charged(at_first, allowance)
+    invariant has_followed_at_most(game, most_pushes_to_try(tried, depth, at_first))
 
     // Any score beats the starting one, so the first push that's tried is always taken.
     invariant (best is none) == (tried == 0)
@@ -148,7 +151,7 @@ fn search_one_depth(game: Game, depth: Int, seed: Int, edit left: Size) -> Choic
       }
     }
 
-    score = score_turn(turn, depth - 1, best_score, beyond_any_score, edit left)
+    score = score_turn(turn, depth - 1, best_score, beyond_any_score, edit allowance)
     prove every goal: Int {
       if best_score < score and goal <= score { can_secure(turn.after, turn.side, depth - 1, goal) }
     } by {
@@ -167,11 +170,11 @@ fn search_one_depth(game: Game, depth: Int, seed: Int, edit left: Size) -> Choic
 
 // What a turn is worth to the side that takes it, with `depth` more turns of best play. The answer
 // is exact only between `low` and `high`.
-fn score_turn(turn: Turn, depth: Int, low: Int, high: Int, edit left: Size) -> Int
+fn score_turn(turn: Turn, depth: Int, low: Int, high: Int, edit allowance: Allowance) -> Int
     fails OutOfAllowance {
   proved require -beyond_any_score <= low < high <= beyond_any_score
   claim if fails {
-    depth >= sure_depth and left == 0
+    depth >= sure_depth and allowance.is_spent()
   } else {
     -beyond_any_score < result < beyond_any_score
   }
@@ -182,12 +185,16 @@ fn score_turn(turn: Turn, depth: Int, low: Int, high: Int, edit left: Size) -> I
     }
   }
 
-  claim is_charged(old left, left) and is_in_bounds(turn.after, depth, old left)
+  claim is_charged(old allowance.left, allowance)
+  claim has_followed_at_most(turn.after, most_pushes_to_score(depth, old allowance.left))
   decreases (max(depth, 0), 1)
 
   next = turn.after.mover()
   if depth <= 0 or next is none { return appraise(turn.after, turn.side) }
-  if next == turn.side { return score_game(turn.after, depth, low, high, edit left) }
+  if next == turn.side {
+    return score_game(turn.after, depth, low, high, edit allowance)
+  }
+
   prove every goal: Int {
     can_secure(turn.after, turn.side, depth, goal)
       != can_secure(turn.after, turn.side.other(), depth, 1 - goal)
@@ -195,15 +202,15 @@ fn score_turn(turn: Turn, depth: Int, low: Int, high: Int, edit left: Size) -> I
     one_sides_gain_is_the_others_loss(turn.after, turn.side, depth, goal)
   }
 
-  -score_game(turn.after, depth, -high, -low, edit left)
+  -score_game(turn.after, depth, -high, -low, edit allowance)
 }
 
-fn score_game(game: Game, depth: Int, low: Int, high: Int, edit left: Size) -> Int
+fn score_game(game: Game, depth: Int, low: Int, high: Int, edit allowance: Allowance) -> Int
     fails OutOfAllowance {
   proved require -beyond_any_score <= low < high <= beyond_any_score
   proved require depth > 0 and game.mover() is not none
   claim if fails {
-    depth >= sure_depth and left == 0
+    depth >= sure_depth and allowance.is_spent()
   } else {
     -beyond_any_score < result < beyond_any_score
   }
@@ -214,23 +221,24 @@ fn score_game(game: Game, depth: Int, low: Int, high: Int, edit left: Size) -> I
     }
   }
 
-  claim is_charged(old left, left) and is_in_bounds(game, depth, old left)
+  claim is_charged(old allowance.left, allowance)
+  claim has_followed_at_most(game, most_pushes_to_score(depth, old allowance.left))
   claim terminates
   decreases (depth, 0)
 
   // A search of `sure_depth` has fewer turns than that to go by here, so it always finishes.
-  if depth >= sure_depth and left == 0 { fail OutOfAllowance {} }
-  if depth == 1 { return score_last_push(game, low, high, edit left) }
+  if depth >= sure_depth and allowance.is_spent() { fail OutOfAllowance {} }
+  if depth == 1 { return score_last_push(game, low, high, edit allowance) }
   var best = low
-  spec at_first = left
-  turns = promising_first(game, game.pushes(), edit left)
+  spec at_first = allowance.left
+  turns = promising_first(game, game.pushes(), edit allowance)
   prove every push: Push {
     if game.turn(push) is some(turn) { turns.has(turn) }
   }
 
   for tried, turn in turns {
-    invariant is_charged(at_first, left)
-    invariant is_on_course(game, depth, at_first, tried)
+    invariant is_charged(at_first, allowance)
+    invariant has_followed_at_most(game, most_pushes_to_try(tried, depth, at_first))
     invariant every goal: Int {
       if low < goal <= best and game.mover() is some(side) { can_secure(game, side, depth, goal) }
     }
@@ -241,7 +249,7 @@ fn score_game(game: Game, depth: Int, low: Int, high: Int, edit left: Size) -> I
       }
     }
 
-    best = max(best, score_turn(turn, depth - 1, best, high, edit left))
+    best = max(best, score_turn(turn, depth - 1, best, high, edit allowance))
     if best >= high { break }
   }
 
@@ -249,7 +257,7 @@ fn score_game(game: Game, depth: Int, low: Int, high: Int, edit left: Size) -> I
 }
 
 // Sorting the last pushes would mean following them all, when the first is often enough.
-fn score_last_push(game: Game, low: Int, high: Int, edit left: Size) -> Int {
+fn score_last_push(game: Game, low: Int, high: Int, edit allowance: Allowance) -> Int {
   proved require -beyond_any_score <= low < high <= beyond_any_score and game.mover() is not none
   claim -beyond_any_score < result < beyond_any_score
   claim if game.mover() is some(side) {
@@ -258,13 +266,14 @@ fn score_last_push(game: Game, low: Int, high: Int, edit left: Size) -> Int {
     }
   }
 
-  claim is_charged(old left, left) and is_in_bounds(game, 1, old left)
+  claim is_charged(old allowance.left, allowance)
+  claim has_followed_at_most(game, most_pushes_to_score(1, old allowance.left))
 
   var best = low
-  spec at_first = left
+  spec at_first = allowance.left
   pushes = game.pushes()
   for tried, push in pushes {
-    invariant is_charged(at_first, left) and Game.turn.calls.size == tried
+    invariant is_charged(at_first, allowance) and Game.turn.calls.size == tried
     invariant every goal: Int {
       if low < goal <= best and game.mover() is some(side) { can_secure(game, side, 1, goal) }
     }
@@ -273,7 +282,7 @@ fn score_last_push(game: Game, low: Int, high: Int, edit left: Size) -> Int {
       if game.turn(other) is some(turn) { appraise(turn.after, turn.side) <= best }
     }
 
-    left = max(left - 1, 0)
+    allowance.spend(1)
     turn = game.turn(push) else panic("a listed push is allowed")
     best = max(best, appraise(turn.after, turn.side))
     if best >= high { break }
@@ -283,29 +292,33 @@ fn score_last_push(game: Game, low: Int, high: Int, edit left: Size) -> Int {
 }
 
 // Trying good turns first lets the search skip more of the bad ones.
-fn promising_first(game: Game, pushes: [Push], edit left: Size) -> List<Turn> {
-  claim is_charged(old left, left) and result.size <= Game.turn.calls.size == pushes.size
+fn promising_first(game: Game, pushes: [Push], edit allowance: Allowance) -> List<Turn> {
+  claim is_charged(old allowance.left, allowance)
+    and result.size <= Game.turn.calls.size == pushes.size
   claim every turn in result { game.turn(turn.push) == turn }
   claim every push in pushes {
     if game.turn(push) is some(turn) { result.has(turn) }
   }
 
-  left = max(left - pushes.size, 0)
+  allowance.spend(pushes.size)
   var turns = pushes.filter_map(push => game.turn(push))
   turns.sort_by(turn => -appraise(turn.after, turn.side))
   turns
 }
 
-// More turns left means an earlier end, so the search hurries to a win and puts off a loss.
 fn appraise(game: Game, side: Side) -> Int {
   claim -beyond_any_score < result < beyond_any_score
 
   match game.standing {
-    :won(winner) => sign(winner, side) * (win_score + game.turns_left)
+    :won(winner) => sign(winner, side) * score_of_win(game, 0)
     :drawn => 0
     :to_push(_) => game.planet.patches.sum(patch => appraise_patch(patch, side))
   }
 }
+
+// What it scores to win after this many more pushes. More turns left means an earlier end, so the
+// search hurries to a win and puts off a loss.
+fn score_of_win(game: Game, pushes: Int) -> Int { win_score + game.turns_left - pushes }
 
 fn appraise_patch(patch: Patch, side: Side) -> Int {
   distance = grid.distance(patch.cell)

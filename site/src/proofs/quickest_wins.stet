@@ -51,7 +51,7 @@ pub proof fn no_win_is_put_off_and_no_loss_is_hurried(
   a_win_is_a_score(game, turn.side.other(), depth, pushes)
   a_win_is_a_score(turn.after, turn.side, depth - 1, pushes - 1)
   a_win_is_a_score(turn.after, turn.side.other(), depth - 1, pushes - 1)
-  score = win_score + game.turns_left - pushes
+  score = score_of_win(game, pushes)
   one_sides_gain_is_the_others_loss(game, turn.side.other(), depth, score)
 }
 
@@ -69,7 +69,7 @@ pub proof fn a_win_that_ends_the_search_is_forced(game: Game, asked: Int, seed: 
     game,
     side,
     choice.depth,
-    win_score + game.turns_left - choice.depth,
+    score_of_win(game, choice.depth),
     choice.score,
   )
 }
@@ -77,8 +77,7 @@ pub proof fn a_win_that_ends_the_search_is_forced(game: Game, asked: Int, seed: 
 // The turns that are left date a win, and no game that's still on scores anywhere near one.
 proof fn a_win_is_a_score(game: Game, side: Side, depth: Int, pushes: Int) {
   require 0 <= depth <= opening.first_ice and depth - opening.first_ice <= pushes <= depth
-  claim can_win_in(game, side, pushes)
-    == can_secure(game, side, depth, win_score + game.turns_left - pushes)
+  claim can_win_in(game, side, pushes) == can_secure(game, side, depth, score_of_win(game, pushes))
   claim if can_win_in(game, side, pushes) { game.turns_left - pushes < 175 }
   decreases depth
 
@@ -87,7 +86,7 @@ proof fn a_win_is_a_score(game: Game, side: Side, depth: Int, pushes: Int) {
     return
   }
 
-  score = win_score + game.turns_left - pushes
+  score = score_of_win(game, pushes)
   prove every push: Push {
     if game.turn(push) is some(turn) {
       wins = can_win_in(turn.after, side, pushes - 1)
