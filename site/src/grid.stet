@@ -63,9 +63,7 @@ pub proof fn no_neighbor_is_left_out(cell: Cell) {
   }
 }
 
-pub proof fn no_cell_has_more_than_six_neighbors(cell: Cell) {
-  claim neighbors[cell].size <= 6
-}
+pub proof fn no_cell_has_more_than_six_neighbors(cell: Cell) { claim neighbors[cell].size <= 6 }
 
 // The next cell in a straight line, after a step between two neighbors.
 pub fn beyond(from: Cell, to: Cell) -> Cell {

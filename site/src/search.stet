@@ -49,6 +49,18 @@ pub fn best_push(game: Game, depth: Int, seed: Int) -> Push? {
   claim (result is none) == (game.mover() is none)
   claim if result is some(push) { game.allows(push) }
 
+  // Its push scores as well as any, for as far as it looked. The 3 is `sure_depth`, spelled out so
+  // that a slip there breaks the claim.
+  spec looked = depth_looked(game, depth, seed)
+  claim if result is some(push) {
+    scores_as_well_as_any(game, push, looked) and min(depth, 3) <= looked <= depth
+  }
+
+  // It looks less far than it was asked only if it has found a win, or has used its allowance.
+  claim if looked < depth and deepen(game, depth, seed, full_allowance) is some(choice) {
+    is_win(game, choice) or Game.turn.calls.size >= 600_000
+  }
+
   // A search's time goes on following pushes, and this many take a few seconds. It's the allowance
   // of 600,000 and the `most_overrun` of 75,894, rounded up.
   claim has_followed_at_most(game, 680_000)
@@ -64,12 +76,11 @@ fn deepen(game: Game, depth: Int, seed: Int, allowed: Size) -> Choice? {
   claim (result is none) == (game.mover() is none)
   claim has_followed_at_most(game, allowed + most_overrun)
 
-  // This 3 is `sure_depth`, spelled out so that a slip there breaks the claim.
+  // As above, the 3 is `sure_depth`.
   claim if result is some(choice) {
     is_best(game, choice) and min(depth, 3) <= choice.depth <= depth
   }
 
-  // It looks less far than it was asked only if it has found a win, or has used its allowance.
   claim if result is some(choice) and choice.depth < depth {
     is_win(game, choice) or Game.turn.calls.size >= allowed
   }

@@ -22,14 +22,26 @@ spec fn can_secure(game: Game, side: Side, depth: Int, score: Int) -> Bool {
 }
 
 // Pruning loses nothing: the push keeps any score that some push could make sure of.
-spec fn is_best(game: Game, choice: Choice) -> Bool {
-  game.turn(choice.push) is some(turn)
-    and can_secure(game, turn.side, choice.depth, choice.score)
-    and every goal: Score {
-      if can_secure(game, turn.side, choice.depth, goal) {
-        can_secure(turn.after, turn.side, choice.depth - 1, goal)
-      }
+spec fn scores_as_well_as_any(game: Game, push: Push, depth: Int) -> Bool {
+  game.turn(push) is some(turn) and every goal: Score {
+    if can_secure(game, turn.side, depth, goal) {
+      can_secure(turn.after, turn.side, depth - 1, goal)
     }
+  }
+}
+
+// The choice's push is as good as any, and its score can be made sure of.
+spec fn is_best(game: Game, choice: Choice) -> Bool {
+  scores_as_well_as_any(game, choice.push, choice.depth)
+    and game.mover() is some(side)
+    and can_secure(game, side, choice.depth, choice.score)
+}
+
+// How far `best_push` looks, when it's asked to look this far.
+spec fn depth_looked(game: Game, asked: Int, seed: Int) -> Int {
+  require asked > 0
+
+  deepen(game, asked, seed, full_allowance)?.depth else 0
 }
 
 proof fn one_sides_gain_is_the_others_loss(game: Game, side: Side, depth: Int, score: Int) {

@@ -29,7 +29,7 @@ pub proof fn no_win_is_put_off_and_no_loss_is_hurried(
 ) {
   require 1 <= pushes <= asked <= opening.first_ice
 
-  spec looked = deepen(game, asked, seed, full_allowance)?.depth else 0
+  spec looked = depth_looked(game, asked, seed)
   claim if pushes <= looked
       and best_push(game, asked, seed) is some(push)
       and game.turn(push) is some(turn) {
