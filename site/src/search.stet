@@ -127,10 +127,7 @@ fn search_one_depth(game: Game, depth: Int, seed: Int, edit allowance: Allowance
   spec at_first = allowance.left
   turns = promising_first(game, pushes, edit allowance)
   prove if pushes.size > 0 { game.allows(pushes[0]) and game.turn(pushes[0]) is not none }
-  prove every push: Push {
-    if game.turn(push) is some(turn) { turns.has(turn) }
-  }
-
+  prove has_every_turn(game, turns)
   prove turns.is_empty() == (game.mover() is none)
   for tried, turn in turns {
     invariant is_charged(at_first, allowance)
@@ -138,37 +135,12 @@ fn search_one_depth(game: Game, depth: Int, seed: Int, edit allowance: Allowance
 
     // Any score beats the starting one, so the first push that's tried is always taken.
     invariant (best is none) == (tried == 0)
-    invariant if best is some(push) { game.turn(push) is not none }
     invariant -beyond_any_score <= best_score < beyond_any_score
-
-    // The best push so far makes sure of its score, and none that's been tried makes sure of more.
-    invariant if best is some(push) and game.turn(push) is some(chosen) {
-      every goal: Int {
-        if -beyond_any_score < goal <= best_score {
-          can_secure(chosen.after, chosen.side, depth - 1, goal)
-        }
-      }
-    }
-
-    invariant if best is not none and game.mover() is some(side) {
-      can_secure(game, side, depth, best_score)
-    }
-
-    invariant every other in turns[..tried] {
-      every goal: Int {
-        if best_score < goal <= beyond_any_score {
-          not can_secure(other.after, other.side, depth - 1, goal)
-        }
-      }
-    }
+    invariant if best is some(push) { makes_sure_of(game, push, depth, best_score) }
+    invariant none_beats(turns[..tried], depth - 1, best_score, beyond_any_score)
 
     score = score_turn(turn, depth - 1, best_score, beyond_any_score, edit allowance)
-    prove every goal: Int {
-      if best_score < score and goal <= score { can_secure(turn.after, turn.side, depth - 1, goal) }
-    } by {
-      a_lower_score_is_no_harder(turn.after, turn.side, depth - 1, goal, score)
-    }
-
+    proof every_lower_score_is_no_harder(turn.after, turn.side, depth - 1, score)
     if score > best_score { (best, best_score) = (turn.push, score) }
   }
 
@@ -190,10 +162,8 @@ fn score_turn(turn: Turn, depth: Int, low: Int, high: Int, edit allowance: Allow
     -beyond_any_score < result < beyond_any_score
   }
 
-  claim every goal: Int {
-    if succeeds and low < goal <= high {
-      (result >= goal) == can_secure(turn.after, turn.side, depth, goal)
-    }
+  claim if succeeds {
+    is_exact_between(turn.after, turn.side, depth, low, high, result)
   }
 
   claim is_charged(old allowance.left, allowance)
@@ -206,13 +176,7 @@ fn score_turn(turn: Turn, depth: Int, low: Int, high: Int, edit allowance: Allow
     return score_game(turn.after, depth, low, high, edit allowance)
   }
 
-  prove every goal: Int {
-    can_secure(turn.after, turn.side, depth, goal)
-      != can_secure(turn.after, turn.side.other(), depth, 1 - goal)
-  } by {
-    one_sides_gain_is_the_others_loss(turn.after, turn.side, depth, goal)
-  }
-
+  proof every_gain_is_the_others_loss(turn.after, turn.side, depth)
   -score_game(turn.after, depth, -high, -low, edit allowance)
 }
 
@@ -227,9 +191,7 @@ fn score_game(game: Game, depth: Int, low: Int, high: Int, edit allowance: Allow
   }
 
   claim if succeeds and game.mover() is some(side) {
-    every goal: Int {
-      if low < goal <= high { (result >= goal) == can_secure(game, side, depth, goal) }
-    }
+    is_exact_between(game, side, depth, low, high, result)
   }
 
   claim is_charged(old allowance.left, allowance)
@@ -243,22 +205,12 @@ fn score_game(game: Game, depth: Int, low: Int, high: Int, edit allowance: Allow
   var best = low
   spec at_first = allowance.left
   turns = promising_first(game, game.pushes(), edit allowance)
-  prove every push: Push {
-    if game.turn(push) is some(turn) { turns.has(turn) }
-  }
-
+  prove has_every_turn(game, turns)
   for tried, turn in turns {
     invariant is_charged(at_first, allowance)
     invariant has_followed_at_most(game, most_pushes_to_try(tried, depth, at_first))
-    invariant every goal: Int {
-      if low < goal <= best and game.mover() is some(side) { can_secure(game, side, depth, goal) }
-    }
-
-    invariant every other in turns[..tried] {
-      every goal: Int {
-        if best < goal <= high { not can_secure(other.after, other.side, depth - 1, goal) }
-      }
-    }
+    invariant mover_can_secure_all(game, depth, low, best)
+    invariant none_beats(turns[..tried], depth - 1, best, high)
 
     best = max(best, score_turn(turn, depth - 1, best, high, edit allowance))
     if best >= high { break }
@@ -271,12 +223,7 @@ fn score_game(game: Game, depth: Int, low: Int, high: Int, edit allowance: Allow
 fn score_last_push(game: Game, low: Int, high: Int, edit allowance: Allowance) -> Int {
   proved require -beyond_any_score <= low < high <= beyond_any_score and game.mover() is not none
   claim -beyond_any_score < result < beyond_any_score
-  claim if game.mover() is some(side) {
-    every goal: Int {
-      if low < goal <= high { (result >= goal) == can_secure(game, side, 1, goal) }
-    }
-  }
-
+  claim if game.mover() is some(side) { is_exact_between(game, side, 1, low, high, result) }
   claim is_charged(old allowance.left, allowance)
   claim has_followed_at_most(game, most_pushes_to_score(1, old allowance.left))
 
@@ -285,10 +232,7 @@ fn score_last_push(game: Game, low: Int, high: Int, edit allowance: Allowance) -
   pushes = game.pushes()
   for tried, push in pushes {
     invariant is_charged(at_first, allowance) and Game.turn.calls.size == tried
-    invariant every goal: Int {
-      if low < goal <= best and game.mover() is some(side) { can_secure(game, side, 1, goal) }
-    }
-
+    invariant mover_can_secure_all(game, 1, low, best)
     invariant every other in pushes[..tried] {
       if game.turn(other) is some(turn) { appraise(turn.after, turn.side) <= best }
     }

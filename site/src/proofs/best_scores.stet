@@ -1,5 +1,4 @@
-// What it means for a push to score as well as any, and two lemmas that are inductions on the
-// depth.
+// What it means for a push to score as well as any, and the lemmas by which the search's does.
 part of search
 
 type Score = Int where -beyond_any_score < it < beyond_any_score
@@ -42,6 +41,65 @@ spec fn depth_looked(game: Game, asked: Int, seed: Int) -> Int {
   require asked > 0
 
   deepen(game, asked, seed, full_allowance)?.depth else 0
+}
+
+// A score that's found with pruning is right about each goal above `low` and up to `high`.
+spec fn is_exact_between(
+  game: Game,
+  side: Side,
+  depth: Int,
+  low: Int,
+  high: Int,
+  score: Int,
+) -> Bool {
+  every goal: Int {
+    if low < goal <= high { (score >= goal) == can_secure(game, side, depth, goal) }
+  }
+}
+
+// The next three say what a loop knows of the best score so far.
+spec fn mover_can_secure_all(game: Game, depth: Int, low: Int, best: Int) -> Bool {
+  every goal: Int {
+    if low < goal <= best and game.mover() is some(side) { can_secure(game, side, depth, goal) }
+  }
+}
+
+spec fn makes_sure_of(game: Game, push: Push, depth: Int, best: Int) -> Bool {
+  game.turn(push) is some(turn) and can_secure(game, turn.side, depth, best) and every goal: Int {
+    if -beyond_any_score < goal <= best { can_secure(turn.after, turn.side, depth - 1, goal) }
+  }
+}
+
+spec fn none_beats(turns: [Turn], depth: Int, best: Int, high: Int) -> Bool {
+  every turn in turns {
+    every goal: Int {
+      if best < goal <= high { not can_secure(turn.after, turn.side, depth, goal) }
+    }
+  }
+}
+
+spec fn has_every_turn(game: Game, turns: [Turn]) -> Bool {
+  every push: Push {
+    if game.turn(push) is some(turn) { turns.has(turn) }
+  }
+}
+
+proof fn every_gain_is_the_others_loss(game: Game, side: Side, depth: Int) {
+  claim every goal: Int {
+    can_secure(game, side, depth, goal) != can_secure(game, side.other(), depth, 1 - goal)
+  } by {
+    one_sides_gain_is_the_others_loss(game, side, depth, goal)
+  }
+}
+
+proof fn every_lower_score_is_no_harder(game: Game, side: Side, depth: Int, score: Int) {
+  claim every goal: Int {
+    if goal <= score and can_secure(game, side, depth, score) {
+      can_secure(game, side, depth, goal)
+    }
+  } by {
+    a_lower_score_is_no_harder(game, side, depth, goal, score)
+  }
 }
 
 proof fn one_sides_gain_is_the_others_loss(game: Game, side: Side, depth: Int, score: Int) {
