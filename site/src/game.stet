@@ -1,9 +1,9 @@
 // Taking turns, and winning.
-import ./ending
-import ./grid
-import ./gridlock
+import ./grid { Cell }
 import ./pile { Boulder, Side }
 import ./planet { Planet, Push, Shove, Wave, enough_ice_holds_everything, fast_boil_total }
+
+part proofs/no_endless_game, proofs/no_gridlock
 
 // A side is out as soon as it has fewer than this aboard.
 pub const fewest_aboard = 3
@@ -123,7 +123,7 @@ pub fn Game.turn(self, push: Push) -> Turn? {
     }
   }
 
-  proof ending.a_game_is_over_before_the_ice_is_gone(self)
+  proof a_game_is_over_before_the_ice_is_gone(self)
   side = try @mover()
   if not @planet.allows(side, push) { return none }
   pushed = @planet.pushed(side, push)
@@ -147,7 +147,7 @@ fn next_side(planet: Planet, last: Side) -> Side {
   proved require are_both_in(planet)
   claim planet.has_a_push(result)
 
-  proof gridlock.some_side_has_a_push(planet)
+  proof some_side_has_a_push(planet)
   if planet.pushes(last.other()).is_empty() { last } else { last.other() }
 }
 

@@ -1,7 +1,6 @@
 // The proof that the two sides are never both stuck. A boulder that can't move has stacks all round
 // it, and so would each of those, until stacks covered the planet. That's more than a full load.
-import ./grid { Cell }
-import ./planet { Planet, Push }
+part of game
 
 pub proof fn some_side_has_a_push(planet: Planet) {
   require planet.aboard(:gold) > 0

@@ -1,7 +1,6 @@
 // The proof that no game goes on forever. Each push boils off some ice, and boulders alone are too
 // light to slow the planet to a band in which they'd hold.
-import ./game { Game }
-import ./planet { Planet }
+part of game
 
 pub proof fn a_game_is_over_before_the_ice_is_gone(game: Game) {
   claim if game.planet.ice == 0 { game.mover() is none }
