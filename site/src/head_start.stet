@@ -1,4 +1,4 @@
-// The odds that Teal can give. `missing` is how many of its boulders it starts without.
+// The head starts that Gold can have. `missing` is how many boulders Teal starts without.
 pub table HeadStart | title: Str     | missing: Int | blurb: Str {
   even              | "None"         | 0            | "Each side starts with seven boulders."
   one_boulder       | "One boulder"  | 1            | "Teal starts without its 3."

@@ -117,7 +117,7 @@ test "the dialog explains the head start that's chosen, and has Start in view on
   tab.click("New game")
   for choice in HeadStart.all {
     tab.click(choice.title)
-    expect tab.texts(css(".odds-blurb")) == [choice.blurb]
+    expect tab.texts(css(".head-start-blurb")) == [choice.blurb]
     (frame, footer) = (tab.bounding_box(css("dialog")), tab.bounding_box(css("dialog footer")))
     expect footer.y + footer.height <= frame.y + frame.height <= 800.0
   }

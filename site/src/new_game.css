@@ -27,6 +27,6 @@
 label strong { display: block }
 
 /* These share a row, so that Start stays in view. The blurb's height keeps them still under a finger. */
-.odds { display: flex; flex-wrap: wrap; justify-content: space-between; gap: 0.3rem 0.5rem }
-.odds label { display: flex; align-items: center; gap: 0.35rem }
-.odds-blurb { min-height: 2lh }
+.head-starts { display: flex; flex-wrap: wrap; justify-content: space-between; gap: 0.3rem 0.5rem }
+.head-starts label { display: flex; align-items: center; gap: 0.35rem }
+.head-start-blurb { min-height: 2lh }

@@ -46,7 +46,7 @@ pub view NewGameDialog(on.close) {
       </fieldset>
       <fieldset>
         <legend>"Head start for Gold"</legend>
-        <div class="odds">
+        <div class="head-starts">
           for choice in HeadStart.all {
             <label>
               <input
@@ -59,7 +59,7 @@ pub view NewGameDialog(on.close) {
             </label>
           }
         </div>
-        <p class="muted odds-blurb" aria-live="polite">{@setup.head_start.blurb}</p>
+        <p class="muted head-start-blurb" aria-live="polite">{@setup.head_start.blurb}</p>
       </fieldset>
       <label>
         <input
