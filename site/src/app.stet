@@ -3,11 +3,12 @@ import widgets/shortcuts { Command }
 import ./background { Background, InWorker }
 import ./chart { Chart }
 import ./commentary { Advice, Key, PastPushes }
+import ./ending { Ending }
 import ./gauge { Gauge }
-import ./new_game { Ending, NewGameDialog }
+import ./how_to_play { HowToPlayDialog }
+import ./new_game { NewGameDialog }
 import ./picking
 import ./play
-import ./rules { RulesDialog }
 import ./scores { Scores }
 import ./sound
 import ./stage { Stage }
@@ -62,9 +63,9 @@ view Page() {
     </aside>
     if @is_choosing_rival { <NewGameDialog on.close={@is_choosing_rival = false}/> }
     if @is_reading_rules {
-      <RulesDialog on.close={@is_reading_rules = false}>
+      <HowToPlayDialog on.close={@is_reading_rules = false}>
         <shortcuts.Sheet commands={commands}/>
-      </RulesDialog>
+      </HowToPlayDialog>
     }
   </main>
 }

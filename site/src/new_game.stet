@@ -1,12 +1,9 @@
-// The ways to start another game.
-import icons { Icon }
+// The dialog that sets up another game.
 import widgets/dialog
 import ./head_start { HeadStart }
 import ./play
-import ./playout
 import ./rival { Rival }
 import ./rule_set { RuleSet }
-import ./words
 
 pub view NewGameDialog(on.close) {
   var setup = play.bout.setup
@@ -83,20 +80,4 @@ view Choice(title: Str, blurb: Str, ...input) {
     <input type="radio" aria-label={title} .../>
     <span><strong>{title}</strong> " " <span class="muted">{blurb}</span></span>
   </label>
-}
-
-// Shows once a game's last wave has played out.
-pub view Ending() {
-  if playout.is_running { return }
-
-  setup = play.bout.setup
-  reason = words.ending(play.bout.game.standing, setup.rival) else return
-
-  <div class="ending">
-    if play.bout.game.standing is :won(side) {
-      <span class="crown {side.name}"><Icon name={icons.crown}/></span>
-    }
-    <p>{reason}</p>
-    <button class="primary" on.click={play.start(setup)}>"Play again"</button>
-  </div>
 }

@@ -1,10 +1,10 @@
-// How to play.
+// The dialog that explains the game.
 import widgets/dialog
 import ./planet { fast_boil_total }
 import ./spin { Band, band_width }
 
 // `children` is the list of keyboard shortcuts.
-pub view RulesDialog(on.close, children: view()) {
+pub view HowToPlayDialog(on.close, children: view()) {
   <dialog.Dialog class="rules" aria-label="How to play" on.close={on.close()}>
     <h2 tabindex="-1" autofocus>"How to play"</h2>
     <p>"There are two sets of rules, and you choose one when you start a new game."</p>
