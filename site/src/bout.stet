@@ -5,7 +5,7 @@ import ./head_start { HeadStart }
 import ./opening
 import ./pile { Side }
 import ./planet { Push }
-import ./rival { Rival }
+import ./rival { Player, Rival }
 import ./rule_set { RuleSet }
 
 // A save that names no rules or no head start is from before there was that choice, so the defaults
@@ -90,10 +90,13 @@ proof fn same_pushes_give_the_same_turns(a: Bout, b: Bout, count: Int) {
   if count > 0 { same_pushes_give_the_same_turns(a, b, count - 1) }
 }
 
+// Who is to push. It's none once the game is over.
+pub fn Bout.next_player(self) -> Player? { @setup.rival.player(try @game.mover()) }
+
 pub fn Bout.is_pages_turn(self) -> Bool {
   claim result == (@game.mover() is some(side) and @is_played_by_page(side))
 
-  @setup.rival != :friend and @game.mover() == :teal
+  @next_player() is some(:page(_))
 }
 
 // Returns false if the push isn't allowed.
@@ -110,7 +113,8 @@ pub fn Bout.play(edit self, push: Push) -> Bool {
   true
 }
 
-// The page plays Teal, if the rival has a depth to search to.
+// The page plays Teal, if the rival has a depth to search to. This is kept apart from
+// `Rival.player` so that a slip there breaks a claim.
 spec fn Bout.is_played_by_page(self, side: Side) -> Bool {
   side == :teal and @setup.rival.depth is not none
 }
@@ -147,5 +151,5 @@ pub fn Bout.undone(self) -> Bout {
 }
 
 fn Bout.last_turn_by_a_person(self) -> Int? {
-  @turns.find_last_where(turn => @setup.rival == :friend or turn.side == :gold)
+  @turns.find_last_where(turn => @setup.rival.player(turn.side) is not :page(_))
 }

@@ -46,7 +46,7 @@ task reply {
   run while @is_thinking
   restart on @bout
 
-  depth = @bout.setup.rival.depth else return
+  some(:page(depth)) = @bout.next_player() else return
   asked = @bout
   await sleep(thinking_pause)
   push = await background.find_push(@bout, depth) else return

@@ -30,15 +30,21 @@ pub fn wave(it: Wave) -> Text {
 }
 
 pub fn player(side: Side, rival: Rival) -> Text {
-  if rival == :friend { side.title } else if side == :gold { "You" } else { rival.title }
+  match rival.player(side) {
+    :you => "You"
+    :friend => side.title
+    :page(_) => rival.title
+  }
 }
 
 pub fn standing(it: Standing, rival: Rival) -> Text {
   match it {
-    :to_push(:gold) if rival != :friend => "Your push"
-    :to_push(:teal) if rival != :friend => "{rival.title} is thinking…"
-    :to_push(side) => "{side.title} to push"
-    :won(:gold) if rival != :friend => "You are King of the Egg!"
+    :to_push(side) => match rival.player(side) {
+      :you => "Your push"
+      :friend => "{side.title} to push"
+      :page(_) => "{rival.title} is thinking…"
+    }
+    :won(side) if rival.player(side) == :you => "You are King of the Egg!"
     :won(side) => "{player(side, rival)} is King of the Egg!"
     :drawn => "It’s a draw"
   }
@@ -47,7 +53,8 @@ pub fn standing(it: Standing, rival: Rival) -> Text {
 pub fn ending(it: Standing, rival: Rival) -> Text? {
   match it {
     :to_push(_) => none
-    :won(:gold) if rival != :friend => "You win, as {rival.title} fell below three boulders first."
+    :won(side) if rival.player(side) == :you =>
+      "You win, as {rival.title} fell below three boulders first."
     :won(side) => "{player(side.other(), rival)} fell below three boulders first, so {player(side, rival)} wins."
     :drawn => "One wave took both sides below three boulders, so neither was the last."
   }
@@ -55,10 +62,10 @@ pub fn ending(it: Standing, rival: Rival) -> Text? {
 
 pub fn missed_turn(stuck: Side, rival: Rival) -> Text {
   (waiting, pushing) = (player(stuck, rival), player(stuck.other(), rival))
-  match stuck {
-    :gold if rival != :friend => "You have no boulder that can move, so {pushing} pushes again."
-    :teal if rival != :friend => "You push again, as {waiting} has no boulder that can move."
-    else => "{waiting} has no boulder that can move, so {pushing} pushes again."
+  match rival.player(stuck) {
+    :you => "You have no boulder that can move, so {pushing} pushes again."
+    :page(_) => "You push again, as {waiting} has no boulder that can move."
+    :friend => "{waiting} has no boulder that can move, so {pushing} pushes again."
   }
 }
 
@@ -97,7 +104,7 @@ pub fn forecast(turn: Turn, rival: Rival) -> Text {
   after = turn.after.planet
   verdict = match turn.after.standing {
     :to_push(_) => ""
-    :won(:gold) if rival != :friend => " You win."
+    :won(side) if rival.player(side) == :you => " You win."
     :won(side) => " {player(side, rival)} wins."
     :drawn => " It’s a draw."
   }
