@@ -1,5 +1,9 @@
 @import "stet/look";
 
+/* This adds no styles. It turns on `@variant`, by which the layouts are named. */
+@import "tailwindcss/utilities" source(none);
+@import "./layouts.css";
+
 @palette { color: #a99cff }
 
 :root {
@@ -87,8 +91,7 @@ aside { grid-area: aside; container-type: size; display: flex; flex-direction: c
 
 .doomed { background: #e0224c; color: white; scale: 1.25 }
 
-/* An upright phone or tablet has one column. */
-@media (max-width: 560px), (max-width: 900px) and (height > 840px) {
+@variant phone, tablet {
   main {
     grid-template: "header" "scores" "sky" minmax(90px, 1fr) "gauge" "chart" "advice" "key" "past" 8rem / minmax(0, 1fr);
     gap: 0.4rem;
@@ -107,27 +110,25 @@ aside { grid-area: aside; container-type: size; display: flex; flex-direction: c
   :root { --tools-height: 44px }
 }
 
-@media (max-width: 560px), (max-height: 500px) {
+@variant phone, sideways {
   :root { --advice-height: 3.3rem }
 }
 
 /* A head start goes under the rules' name, in the same height, so that the header gains no row. */
-@media (max-width: 1000px) {
+@variant narrow-header {
   .terms:has(.head-start) { flex-direction: column; gap: 0 }
   .terms:has(.head-start) .badge { min-height: 0; padding: 0; background: none; font-size: 0.65rem; line-height: 1 }
 }
 
-@media (max-width: 560px) {
+@variant phone {
   main { gap: 0.25rem }
   main > header { justify-content: center; gap: 0.1rem 0.5rem }
   h1 { font-size: min(1.25rem, 5.2vw) }
   .terms { margin-inline-end: 0 }
   .tools { width: 100%; justify-content: space-between; gap: 0 }
-  .tools button { padding-inline: 0.45rem; gap: 0.25rem; font-size: 0.8rem }
 }
 
-/* A phone that's on its side, or a small window, has the map and the forecast beside the planet. */
-@media (min-width: 561px) and (max-height: 500px), (561px <= width <= 900px) and (max-height: 840px) {
+@variant small-window, sideways {
   main {
     grid-template-columns: minmax(0, 1fr) minmax(0, 1fr);
     gap: 0.2rem 0.8rem;
@@ -138,6 +139,9 @@ aside { grid-area: aside; container-type: size; display: flex; flex-direction: c
   main > header { gap: 0 0.5rem }
   h1 { font-size: min(1.25rem, 2.6vw) }
   aside { gap: 0.2rem }
+}
+
+@variant phone, small-window, sideways {
   .tools button { padding-inline: 0.45rem; gap: 0.25rem; font-size: 0.8rem }
 }
 

@@ -70,19 +70,19 @@
 .arriving { position: absolute; right: 3px; bottom: 3px; display: flex; font-size: max(0.55em, 7px); filter: drop-shadow(0 0 1px #0a0920) }
 .forecast { box-shadow: inset 0 0 18px #ffffff90 }
 
-@media (max-width: 900px) and (height > 840px) {
+@variant tablet {
   .chart { --row: clamp(41px, 4.8dvh, 64px) }
 }
 
-@media (max-width: 560px) {
+@variant phone {
   .chart { --row: clamp(30px, (100dvh - var(--tools-height) - 400px) / 7, 41px); gap: 2px }
 }
 
-@media (min-width: 561px) and (max-height: 500px), (561px <= width <= 900px) and (max-height: 840px) {
+@variant small-window, sideways {
   .chart { --row: clamp(30px, (100cqh - var(--advice-height) - 2.2rem) / 7, 50px); gap: 2px }
 }
 
-@media (max-height: 500px), (max-width: 560px) and (max-height: 760px) {
+@variant short-phone, sideways {
   .outcome { right: 2px; bottom: 1px; gap: 0 }
   .outcome > * { line-height: 1.1 }
 }

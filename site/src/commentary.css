@@ -23,7 +23,7 @@ li { margin: 0 }
 strong { color: var(--side) }
 em { color: var(--alarm); font-style: normal }
 
-@media (max-width: 560px), (max-height: 500px), (max-width: 900px) and (max-height: 840px) {
+@variant phone, small-window, sideways {
   .advice { padding: 0 0.6rem; font-size: 0.78rem; line-height: 1.25 }
   .past { flex-basis: 8rem }
 }

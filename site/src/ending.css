@@ -16,6 +16,6 @@
 .crown { display: flex; color: var(--side) }
 .crown :global(svg) { width: 2.2rem; height: 2.2rem; filter: drop-shadow(0 0 8px var(--side)) }
 
-@media (max-width: 560px), (max-height: 500px), (max-width: 900px) and (max-height: 840px) {
+@variant phone, small-window, sideways {
   .ending { gap: 0.5rem; padding: 0.4rem 0.6rem; font-size: 0.8rem }
 }

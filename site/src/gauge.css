@@ -46,7 +46,7 @@ b { font-weight: 600 }
   b { font-weight: 400 }
 }
 
-@media (max-width: 560px) and (max-height: 760px) {
+@variant short-phone {
   p { line-height: 1.2 }
   .ruler { margin-top: 0.7rem }
   .band { padding: 0.1rem 0; line-height: 1.2 }

@@ -1,4 +1,4 @@
-@media (max-width: 560px), (max-height: 500px) {
+@variant phone, sideways {
   fieldset { font-size: 0.875rem }
 }
 

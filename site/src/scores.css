@@ -9,7 +9,7 @@ strong { color: var(--side) }
 .pips { display: flex; justify-content: space-between; gap: 3px; margin-top: 0.3rem; font-size: 9px }
 .gone { opacity: 0.14; transition: opacity 0.5s }
 
-@media (min-width: 561px) and (max-height: 500px) {
+@variant sideways {
   .scores { gap: 0.4rem }
   .score { padding: 0.1rem 0.5rem 0.35rem; font-size: 0.8rem }
   p span { font-size: 0.75rem }
@@ -17,14 +17,14 @@ strong { color: var(--side) }
   h2 { height: 2.3em; align-content: center; font-size: 0.85rem }
 }
 
-@media (max-width: 560px), (max-width: 900px) and (500px < height <= 840px) {
+@variant phone, small-window {
   .scores { grid-template-columns: 1fr 1fr; row-gap: 0.25rem }
   .score { padding: 0.2rem 0.7rem 0.45rem }
   .pips { margin-top: 0.1rem; font-size: 7px }
   h2 { grid-area: 2 / 1 / 3 / 3; height: 1.2em; font-size: 1rem }
 }
 
-@media (max-width: 560px) and (max-height: 760px), (561px <= width <= 720px) and (500px < height <= 840px) {
+@variant short-phone, narrow-small-window {
   .scores { column-gap: 0.3rem }
   .score { padding: 0.05rem 0.4rem 0.25rem; font-size: 0.8rem; line-height: 1.3 }
   p { column-gap: 0.3rem }
