@@ -8,13 +8,19 @@
 
 :root {
   --font-heading: "Iowan Old Style", Palatino, Georgia, serif;
+  --gold: #fbbd37;
+  --faint-gold: #fbbd3726;
+  --ink: #1a1433;
+  --night: #0a0920;
+  --sheer-night: #0a0920d0;
   --panel: #17143299;
   --line: #b9adff2b;
   --dim: #c3bce0;
   --alarm: #ff8fa6;
   --tools-height: 32px;
   --advice-height: 4.6rem;
-  background: #0a0920;
+  --least-planet-height: 90px;
+  background: var(--night);
 }
 
 main {
@@ -22,13 +28,13 @@ main {
   grid-template:
     "header header" auto
     "scores aside" auto
-    "sky aside" minmax(90px, 1fr)
+    "sky aside" minmax(var(--least-planet-height), 1fr)
     "gauge aside" auto
     / minmax(0, 1fr) clamp(350px, 33vw, 580px);
   gap: 0.6rem 1.75rem;
   min-height: 100dvh;
   padding: 0.9rem 1.5rem 1.1rem;
-  background: radial-gradient(ellipse at 33% 46%, #221b54, #0a0920 62%);
+  background: radial-gradient(ellipse at 33% 46%, #221b54, var(--night) 62%);
 }
 
 main > header { grid-area: header; display: flex; flex-wrap: wrap; align-items: center; justify-content: space-between; gap: 0.3rem 1rem }
@@ -38,7 +44,7 @@ main :is(.tools, footer) button:not(.primary, .ghost, .plain) { background: #352
 main :is(.tools, footer) button:not(.primary, .plain, :disabled):hover { background: #453c88 }
 h1 { font-size: 1.55rem; font-weight: 600; color: #f3ecd9 }
 .terms { display: flex; gap: 0.4rem; margin-inline-end: auto }
-.head-start { background: #fbbd3726; color: #fbbd37 }
+.head-start { background: var(--faint-gold); color: var(--gold) }
 .tools { display: flex; gap: 0.25rem }
 
 /* The map is sized to fit this, and the key and the list run on below the screen if they must. */
@@ -61,7 +67,7 @@ aside { grid-area: aside; container-type: size; display: flex; flex-direction: c
 .sky canvas.inviting { cursor: pointer }
 
 /* The map and its key share these. */
-.gold { --side: #fbbd37; --shape: polygon(50% 0, 80% 9%, 98% 35%, 97% 66%, 79% 91%, 50% 100%, 20% 90%, 2% 65%, 4% 34%, 21% 10%) }
+.gold { --side: var(--gold); --shape: polygon(50% 0, 80% 9%, 98% 35%, 97% 66%, 79% 91%, 50% 100%, 20% 90%, 2% 65%, 4% 34%, 21% 10%) }
 .teal { --side: #50e2d9; --shape: polygon(50% 0, 100% 38%, 82% 97%, 18% 97%, 0 38%) }
 .stacks_only { --ground: #6b3f66 }
 .lost { --ground: repeating-linear-gradient(135deg, #5c1730 0 6px, #471228 6px 12px) }
@@ -74,7 +80,7 @@ aside { grid-area: aside; container-type: size; display: flex; flex-direction: c
   aspect-ratio: 1;
   clip-path: var(--shape);
   background: linear-gradient(135deg, #fff9, #fff0 45%, #0000 55%, #0007) var(--side);
-  color: #1a1433;
+  color: var(--ink);
   font-weight: 700;
   line-height: 1;
 }
@@ -93,10 +99,10 @@ aside { grid-area: aside; container-type: size; display: flex; flex-direction: c
 
 @variant phone, tablet {
   main {
-    grid-template: "header" "scores" "sky" minmax(90px, 1fr) "gauge" "chart" "advice" "key" "past" 8rem / minmax(0, 1fr);
+    grid-template: "header" "scores" "sky" minmax(var(--least-planet-height), 1fr) "gauge" "chart" "advice" "key" "past" 8rem / minmax(0, 1fr);
     gap: 0.4rem;
     padding: 0.35rem 0.7rem 1rem;
-    background: radial-gradient(circle at 50% 300px, #221b54, #0a0920 420px);
+    background: radial-gradient(circle at 50% 300px, #221b54, var(--night) 420px);
   }
 
   /* This makes the rows down to the forecast fill the screen, so the planet gets what the rest leave. */
@@ -133,7 +139,7 @@ aside { grid-area: aside; container-type: size; display: flex; flex-direction: c
     grid-template-columns: minmax(0, 1fr) minmax(0, 1fr);
     gap: 0.2rem 0.8rem;
     padding: 0.2rem 0.7rem;
-    background: radial-gradient(circle at 25% 50dvh, #221b54, #0a0920 420px);
+    background: radial-gradient(circle at 25% 50dvh, #221b54, var(--night) 420px);
   }
 
   main > header { gap: 0 0.5rem }
@@ -149,7 +155,7 @@ aside { grid-area: aside; container-type: size; display: flex; flex-direction: c
    and use the theme's colors themselves. Only the sides and the planet keep their own. */
 @media (forced-colors: active) {
   .stone, .risk, .sky canvas { forced-color-adjust: none }
-  .sky canvas { background: #0a0920; mask: none }
+  .sky canvas { background: var(--night); mask: none }
   .stacks_only { --ground: radial-gradient(CanvasText 1px, Canvas 1.5px) 0 0 / 6px 6px }
   .lost { --ground: repeating-linear-gradient(135deg, CanvasText 0 1.5px, Canvas 1.5px 6px) }
   .landing::after { border-color: CanvasText }

@@ -1,5 +1,12 @@
+/* The seven rows share the map's room, within the least and the most that the layout allows one.
+   Beside the planet, the room is the column's, less the forecast and the trim. That's the line of
+   letters, the gaps between the rows, and the space around the forecast. */
 .chart {
-  --row: min(clamp(50px, 7.4dvh, 84px), (100cqh - var(--advice-height) - 3.4rem) / 7);
+  --row: clamp(var(--least-row), var(--room) / 7, var(--most-row));
+  --least-row: 0px;
+  --most-row: clamp(50px, 7.4dvh, 84px);
+  --room: calc(100cqh - var(--advice-height) - var(--trim));
+  --trim: 3.4rem;
   grid-area: chart;
   display: grid;
   grid-template: auto repeat(7, var(--row)) / 0.7rem repeat(6, minmax(0, 1fr));
@@ -51,8 +58,8 @@
 
 .outcome { position: absolute; right: 3px; bottom: 3px; display: grid; justify-items: end; gap: 1px }
 .outcome > * { padding: 0 3px; border-radius: 4px; font-size: 0.68rem; line-height: 1.25 }
-.outcome span { background: #0a0920d0; color: white }
-.outcome b { background: var(--side); color: #1a1433; box-shadow: 0 0 0 1px #0a0920 }
+.outcome span { background: var(--sheer-night); color: white }
+.outcome b { background: var(--side); color: var(--ink); box-shadow: 0 0 0 1px var(--night) }
 
 .shove {
   position: absolute;
@@ -63,23 +70,33 @@
   padding: 0 3px;
   border-radius: 4px;
   background: white;
-  color: #1a1433;
+  color: var(--ink);
   font: 700 0.62rem/1.2 var(--font-sans);
 }
 
-.arriving { position: absolute; right: 3px; bottom: 3px; display: flex; font-size: max(0.55em, 7px); filter: drop-shadow(0 0 1px #0a0920) }
+.arriving { position: absolute; right: 3px; bottom: 3px; display: flex; font-size: max(0.55em, 7px); filter: drop-shadow(0 0 1px var(--night)) }
 .forecast { box-shadow: inset 0 0 18px #ffffff90 }
 
-@variant tablet {
-  .chart { --row: clamp(41px, 4.8dvh, 64px) }
-}
-
-@variant phone {
-  .chart { --row: clamp(30px, (100dvh - var(--tools-height) - 400px) / 7, 41px); gap: 2px }
-}
-
 @variant small-window, sideways {
-  .chart { --row: clamp(30px, (100cqh - var(--advice-height) - 2.2rem) / 7, 50px); gap: 2px }
+  .chart { --least-row: 30px; --most-row: 50px; --trim: 2.2rem; gap: 2px }
+}
+
+/* The rows take about a third of the screen. */
+@variant tablet {
+  .chart { --least-row: 41px; --most-row: 64px; --room: 33.6dvh }
+}
+
+/* The rows grow only once the planet has a fair height. The other parts are the title, the scores,
+   the gauge, the forecast and the trim. */
+@variant phone {
+  .chart {
+    --least-row: 30px;
+    --most-row: 41px;
+    --fair-planet: 130px;
+    --other-parts: 270px;
+    --room: calc(100dvh - var(--tools-height) - var(--fair-planet) - var(--other-parts));
+    gap: 2px;
+  }
 }
 
 @variant short-phone, sideways {

@@ -20,7 +20,7 @@ strong { font-size: 1.25rem; color: white }
   transition: background 0.4s;
 }
 
-.band[aria-current="true"] { background: var(--color); color: #0a0920 }
+.band[aria-current="true"] { background: var(--color); color: var(--night) }
 b { font-weight: 600 }
 
 .needle {

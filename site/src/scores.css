@@ -33,7 +33,7 @@ strong { color: var(--side) }
 }
 
 @media (forced-colors: active) {
-  strong { forced-color-adjust: none; border-radius: 2px; background: var(--side); box-shadow: 0 0 0 2px var(--side); color: #1a1433; line-height: 1 }
+  strong { forced-color-adjust: none; border-radius: 2px; background: var(--side); box-shadow: 0 0 0 2px var(--side); color: var(--ink); line-height: 1 }
   .gone { scale: 0.5 }
   .moving { outline: 3px solid Highlight; outline-offset: -3px }
   .pips { filter: drop-shadow(0 0 1px CanvasText) drop-shadow(0 0 0 CanvasText) }

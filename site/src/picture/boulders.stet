@@ -33,7 +33,7 @@ pub fn paint(pen: Pen, sprite: Sprite) {
   }
 
   if sprite.cell is not none {
-    label(pen, sprite.at, "{sprite.boulder.weight}", sprite.radius * 0.85, "#1a1433")
+    label(pen, sprite.at, "{sprite.boulder.weight}", sprite.radius * 0.85, drawing.ink)
   }
 }
 

@@ -5,6 +5,10 @@ import ./globe { Spot }
 
 pub type Pen = CanvasRenderingContext2D
 
+// A canvas can't use a style sheet's variables, so these repeat two from style.css.
+pub const ink = "#1a1433"
+pub const night = "#0a0920"
+
 pub fn outline(pen: Pen, corners: [Spot]) {
   pen.begin_path()
   for corner in corners { pen.line_to(corner.x, corner.y) }

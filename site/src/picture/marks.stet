@@ -32,7 +32,7 @@ pub fn show_landing(pen: Pen, boulder: Sprite, ghost: Sprite, landing: Cell, is_
   pen.global_alpha = 1.0
   pen.set_line_dash([5.0, 4.0])
   ring(pen, ghost.at, max(1.3 * ghost.radius, 12.0), 2.0)
-  pen.shadow_color = "#0a0920"
+  pen.shadow_color = drawing.night
   pen.shadow_blur = 4
   name = if grid.is_pole(landing) { "pole" } else { grid.name(landing) }
   label(pen, ghost.at, name, max(0.75 * ghost.radius, 10.0), "white")
