@@ -1,11 +1,11 @@
-import json
 import random
-import test_tabs { becomes_true, css, open_blank_tab, open_tab, wait }
+import test_tabs { becomes_true, css, wait }
 import ./head_start { HeadStart }
+import ./known_games { crossroads }
 import ./rule_set { RuleSet }
 import ./visits {
-  advice_on, crossroads, forecast_on, headline, make_pushes, open_game, open_saved, past, record_of,
-  rules_on, scores, square, start_push,
+  Device, advice_on, forecast_on, headline, make_pushes, open_game, open_saved, open_second_tab,
+  past, rules_on, scores, square, start_push,
 }
 
 with test_tabs
@@ -88,8 +88,7 @@ test "with storage full, the page says so and plays on" {
 test "a second tab follows the same game" {
   set_time_limit(120s)
   tab = open_game()
-  other = open_tab("/")
-  other.set_frame_rate(4)
+  other = open_second_tab()
   other.click(square("C2"))
   make_pushes(tab, "A2-A1")
   expect headline(other) == "Teal to push" and other.count(css(".target")) == 0
@@ -101,8 +100,7 @@ test "a Rough game outlasts a reload, shows in a second tab, and its shove can b
   dealt = tab.texts(css(".square"))
   start_push(tab, "A2-B2")
   tab.reload()
-  other = open_tab("/")
-  other.set_frame_rate(4)
+  other = open_second_tab()
   for it in [tab, other] {
     expect rules_on(it) == "Rough rules" and it.name_of(square("B2")) == "B2, distance 4, gold 3"
     expect it.name_of(square("C2")) == "C2, distance 3, teal 2 on gold 2"
@@ -247,23 +245,19 @@ test "muting is remembered" {
 }
 
 test "the page fits a small phone" {
-  tab = open_game(rival: :haumea)
-  tab.resize(340, 700)
+  tab = open_game(rival: :haumea, device: Device { size: (340, 700) })
   expect not tab.overflows_horizontally(css("html"))
 }
 
 test "a phone shows the planet, the whole map and the forecast together, either way up" {
   set_time_limit(300s)
   (width, height) = each((390, 800), (844, 390))
-  tab = open_blank_tab()
-  if each(false, true) { tab.add_touch_screen() }
-  rules = each(RuleSet.classic, RuleSet.rough)
-  head_start = each(HeadStart.even, HeadStart.two_boulders)
-  record = record_of("", :haumea, rules: rules, head_start: head_start)
-  tab.store(:local, "game", json.encode(record))
-  tab.set_frame_rate(4)
-  tab.resize(width, height)
-  tab.visit("/")
+  tab = open_game(
+    rival: :haumea,
+    rules: each(RuleSet.classic, RuleSet.rough),
+    head_start: each(HeadStart.even, HeadStart.two_boulders),
+    device: Device { size: (width, height), has_touch_screen: each(false, true) },
+  )
   tab.click(square("A2"))
   tab.focus(square("B2"))
   expect forecast_on(tab) == "A2 → B2" and not tab.overflows_horizontally(css("html"))
@@ -278,16 +272,11 @@ test "a phone shows the planet, the whole map and the forecast together, either 
 
 test "a tablet or a small window shows the planet, the total, the map and the forecast together" {
   set_time_limit(300s)
-  tab = open_blank_tab()
-  if each(false, true) { tab.add_touch_screen() }
-  head_start = each(HeadStart.even, HeadStart.two_boulders)
-  tab.store(
-    :local,
-    "game",
-    json.encode(record_of("", :friend, rules: :rough, head_start: head_start)),
+  tab = open_game(
+    rules: :rough,
+    head_start: each(HeadStart.even, HeadStart.two_boulders),
+    device: Device { has_touch_screen: each(false, true) },
   )
-  tab.set_frame_rate(4)
-  tab.visit("/")
   tab.click(square("A2"))
   for (width, height) in [
     (768, 1024), (820, 1180), (800, 600), (683, 650), (390, 664), (390, 800), (844, 390),
@@ -362,8 +351,7 @@ test "a push can be undone while it rolls, and is listed once it has stopped" {
 
 test "muting one tab mutes another" {
   tab = open_game()
-  other = open_tab("/")
-  other.set_frame_rate(4)
+  other = open_second_tab()
   expect other.is_visible("Mute")
   tab.click("Mute")
   expect other.is_visible("Unmute")

@@ -1,3 +1,4 @@
+import ./known_games { gold_is_stuck }
 import ./sketches { push_of, sketch }
 
 // A save has only a seed and pushes, so a change to the deal would spoil games that are under way.
@@ -32,8 +33,7 @@ test "a save that names no head start has none, and one that names it keeps it" 
 }
 
 test "Undo takes back both of the page's pushes, when a person has missed a turn" {
-  text = "D3-C3 F4-F3 E4-F4 B4-B5 F4-F5 A3-A2 C3-B3 B5-C5 F5-S B2-C2 S-D5 F3-A3 D5-S C5-S"
-  pushes = text.words().list().map(push_of)
+  pushes = gold_is_stuck.words().list().map(push_of)
   setup = Setup { seed: 1, rival: :pebble }
   var bout = Bout.replay(Record { setup, pushes })
   expect bout.is_pages_turn() and bout.turns.last()?.side == :teal

@@ -1,10 +1,11 @@
 import random
 import test_tabs { becomes_true, css, wait }
+import ./known_games { gold_is_stuck }
 import ./opening
 import ./rival { Rival }
+import ./rule_set { RuleSet }
 import ./sketches { short_name }
 import ./visits { advice_on, headline, open_game, past, square }
-import ./rule_set { RuleSet }
 
 with test_tabs
 
@@ -26,18 +27,13 @@ test "each push is forecast, and is listed once it has played out" {
 }
 
 test "a missed turn is explained" {
-  tab = open_game(
-    pushes: "D3-C3 F4-F3 E4-F4 B4-B5 F4-F5 A3-A2 C3-B3 B5-C5 F5-S B2-C2 S-D5 F3-A3 D5-S C5-S"
-  )
+  tab = open_game(pushes: gold_is_stuck)
   expect advice_on(tab) == "Gold has no boulder that can move, so Teal pushes again."
 }
 
 test "against the page, a missed turn names the players" {
   (pushes, line) = each(
-    (
-      "D3-C3 F4-F3 E4-F4 B4-B5 F4-F5 A3-A2 C3-B3 B5-C5 F5-S B2-C2 S-D5 F3-A3 D5-S C5-S",
-      "You have no boulder that can move, so Comet pushes again.",
-    ),
+    (gold_is_stuck, "You have no boulder that can move, so Comet pushes again."),
     (
       "F3-A3 B3-B2 E4-F4 B2-A2 C2-B2 B4-B3 D3-D4 A2-A1 A2-A1",
       "You push again, as Comet has no boulder that can move.",

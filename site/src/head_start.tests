@@ -1,5 +1,7 @@
-import test_tabs { BrowserTab, becomes_true, css, open_blank_tab, open_tab, role, wait }
-import ./visits { headline, open_game, open_saved, past, scores, square, start_push }
+import test_tabs { BrowserTab, becomes_true, css, role, wait }
+import ./visits {
+  Device, headline, open_game, open_saved, open_second_tab, past, scores, square, start_push,
+}
 
 with test_tabs
 
@@ -42,8 +44,7 @@ test "a head start outlasts a reload, shows in a second tab, and is there after 
   dealt = tab.texts(css(".square"))
   start_push(tab, "E4-D4")
   tab.reload()
-  other = open_tab("/")
-  other.set_frame_rate(4)
+  other = open_second_tab()
   for it in [tab, other] {
     expect it.name_of(square("D4")) == "D4, distance 3, gold 2"
     expect past(it) == ["Gold E4 → D4 flung 1 gold and 1 teal"]
@@ -98,9 +99,7 @@ test "the page gives a head start too, and can push first" {
 
 test "naming a head start takes no room from the map, even on a small phone" {
   set_time_limit(120s)
-  (width, height) = each((340, 700), (667, 375))
-  tab = open_game()
-  tab.resize(width, height)
+  tab = open_game(device: Device { size: each((340, 700), (667, 375)) })
   top = tab.bounding_box(css(".chart")).y
   for control in ["New game", "Two boulders", "Start"] { tab.click(control) }
   expect tab.is_visible("Head start: two boulders") and not tab.overflows_horizontally(css("html"))
@@ -109,11 +108,7 @@ test "naming a head start takes no room from the map, even on a small phone" {
 
 test "the dialog explains the head start that's chosen, and has Start in view on a phone" {
   set_time_limit(120s)
-  tab = open_blank_tab()
-  tab.add_touch_screen()
-  tab.set_frame_rate(4)
-  tab.resize(390, 800)
-  tab.visit("/")
+  tab = open_saved(none, device: Device { size: (390, 800), has_touch_screen: true })
   tab.click("New game")
   for choice in HeadStart.all {
     tab.click(choice.title)

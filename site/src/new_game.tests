@@ -1,4 +1,5 @@
 import test_tabs { becomes_true, css, role, wait }
+import ./known_games { drawn, one_push_from_a_draw, one_push_from_golds_win, won_by_gold }
 import ./visits {
   advice_on, headline, open_game, open_saved, past, rules_on, scores, square, start_push,
 }
@@ -31,7 +32,7 @@ test "Cancel leaves the game as it was" {
 }
 
 test "a game is won by a chain of waves, and another can begin" {
-  tab = open_game(pushes: "E4-E5 B2-B1 E5-S B1-C1 E2-E3")
+  tab = open_game(pushes: one_push_from_golds_win)
   tab.click(square("D4"))
   tab.hover(square("D3"))
 
@@ -51,7 +52,7 @@ test "a game is won by a chain of waves, and another can begin" {
 }
 
 test "a drawn game says why" {
-  tab = open_game(pushes: "A2-B2 C3-C2 E4-E5 D4-D5 B2-B3 F4-F3")
+  tab = open_game(pushes: drawn)
   expect headline(tab) == "It’s a draw"
   expect tab.has_text(css(".ending"), "One wave took both sides below three")
 }
@@ -68,7 +69,7 @@ test "each new game has its own deal, which outlasts a reload" {
 }
 
 test "a person who beats the page is told so, and plays the same rival again" {
-  tab = open_game(pushes: "E4-E5 B2-B1 E5-S B1-C1 E2-E3 D4-D3", rival: :haumea)
+  tab = open_game(pushes: won_by_gold, rival: :haumea)
   expect headline(tab) == "You are King of the Egg!"
   expect tab.texts(css(".ending p")) == ["You win, as Haumea fell below three boulders first."]
   tab.click("Play again")
@@ -97,14 +98,14 @@ test "the dialog starts on the present rules, and can start a game with the othe
 
 test "Play again keeps the rules" {
   rules = each(RuleSet.classic, RuleSet.rough)
-  tab = open_game(pushes: "E4-E5 B2-B1 E5-S B1-C1 E2-E3 D4-D3", rules: rules)
+  tab = open_game(pushes: won_by_gold, rules: rules)
   tab.click("Play again")
   expect rules_on(tab) == "{rules.title} rules" and past(tab) == ["No pushes yet."]
 }
 
 test "the ending's banner covers neither the planet nor the map" {
   set_time_limit(120s)
-  tab = open_game(pushes: "E4-E5 B2-B1 E5-S B1-C1 E2-E3 D4-D3", rival: :haumea)
+  tab = open_game(pushes: won_by_gold, rival: :haumea)
   for (width, height) in [(1280, 800), (390, 800), (844, 390)] {
     tab.resize(width, height)
     (banner, canvas) = (tab.bounding_box(css(".ending")), tab.bounding_box(css("canvas")))
@@ -114,10 +115,7 @@ test "the ending's banner covers neither the planet nor the map" {
 }
 
 test "a game that's over warns of no next band, until it's undone" {
-  tab = open_game(
-    pushes: "E4-E5 B2-B1 E5-S B1-C1 E2-E3 D4-D3",
-    rules: each(RuleSet.classic, RuleSet.rough),
-  )
+  tab = open_game(pushes: won_by_gold, rules: each(RuleSet.classic, RuleSet.rough))
   expect tab.count(css(".risk, .margin, .boil")) == 0
   expect tab.name_of(square("A2")) == "A2, distance 3, gold 3"
   tab.click("Undo")
@@ -125,7 +123,7 @@ test "a game that's over warns of no next band, until it's undone" {
 }
 
 test "a draw is forecast, and ends with no crown" {
-  tab = open_game(pushes: "A2-B2 C3-C2 E4-E5 D4-D5 B2-B3")
+  tab = open_game(pushes: one_push_from_a_draw)
   tab.click(square("F4"))
   tab.hover(square("F3"))
   expect advice_on(tab)

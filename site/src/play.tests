@@ -1,21 +1,17 @@
 import json
 import random
 import tasks
-import test_tabs { BrowserTab, becomes_true, css, open_tab, wait }
+import test_tabs { BrowserTab, becomes_true, css, wait }
 import ./background { Background }
+import ./known_games { crossroads, one_push_from_gold_stuck }
+import ./rival { Rival }
 import ./search
 import ./sketches { push_of, short_name }
 import ./visits {
-  advice_on, crossroads, headline, open_game, open_saved, past, record_of, start_push,
+  advice_on, headline, open_game, open_saved, open_second_tab, past, push_number, record_of,
+  start_push,
 }
 import ./words
-import ./rival { Rival }
-
-// Waits until the page lists this many pushes, and gives the latest.
-fn push_number(tab: BrowserTab, number: Int) -> Text {
-  expect becomes_true(10s, () => past(tab).size == number)
-  past(tab)[0]
-}
 
 test "at the crossroads, the push shows how far the search looked" {
   set_time_limit(120s)
@@ -52,10 +48,7 @@ test "the hint's key doesn't hand a person the page's boulder" with test_tabs {
 }
 
 test "the page goes on pushing while a person has no push, until it wins" with test_tabs {
-  tab = open_game(
-    pushes: "D3-C3 F4-F3 E4-F4 B4-B5 F4-F5 A3-A2 C3-B3 B5-C5 F5-S B2-C2 S-D5 F3-A3 D5-S",
-    rival: :comet,
-  )
+  tab = open_game(pushes: one_push_from_gold_stuck, rival: :comet)
   expect becomes_true(15s, () => headline(tab) == "Comet is King of the Egg!")
   expect tab.texts(css(".ending p")) == ["You fell below three boulders first, so Comet wins."]
   expect tab.count(css(".past .gold")) == 7 and tab.count(css(".past .teal")) == 9
@@ -64,8 +57,7 @@ test "the page goes on pushing while a person has no push, until it wins" with t
 test "two tabs that are both thinking make just one reply" with test_tabs {
   set_time_limit(120s)
   tab = open_game(pushes: crossroads, rival: :comet)
-  other = open_tab("/")
-  other.set_frame_rate(4)
+  other = open_second_tab()
   expect headline(tab) == "Comet is thinking…" and headline(other) == "Comet is thinking…"
   wait(5s)
   expect past(tab).size == 12 and past(other) == past(tab)
@@ -81,7 +73,7 @@ test "a rival's reply is dropped if another tab has undone the push, though this
   tab.store(:unsent, "game", undone, is_heard: false)
   wait(3s)
   expect tab.stored(:unsent, "game") == undone
-  for it in [tab, open_tab("/")] {
+  for it in [tab, open_second_tab()] {
     expect past(it) == ["No pushes yet."] and headline(it) == "Your push"
   }
 }
@@ -150,7 +142,7 @@ test "a rival plays on while nothing can be saved" with test_tabs {
 test "a tab in the background doesn't reply in the middle of a person's wave" with test_tabs {
   set_time_limit(120s)
   tab = open_game(pushes: "E4-E5 B2-B1 E5-S B1-C1", rival: :pebble)
-  open_tab("/").hide()
+  open_second_tab().hide()
   start_push(tab, "A2-A1")
   wait(1500ms)
   expect headline(tab) == "Brisk! The spin flings off 2 gold and 2 teal"
@@ -177,7 +169,7 @@ test "each tab shows every wave once and in order, whichever tab made the push" 
   played = game_ending_in_waves(each(0..3))
   [.., mine, its] = played.turns else panic("both sides have pushed")
   waves = (mine.waves + its.waves).map(words.wave)
-  tabs = [open_saved(json.encode(played.undone().record())), open_tab("/")]
+  tabs = [open_saved(json.encode(played.undone().record())), open_second_tab()]
   for tab in tabs { tab.set_frame_rate(1) }
   start_push(tabs[1], "{short_name(mine.push.from)}-{short_name(mine.push.to)}")
   var seen = List.filled(2, List<Text>())

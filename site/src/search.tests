@@ -1,8 +1,7 @@
 import ./bout { Bout, Record, Setup }
-import ./opening
+import ./known_games { crossroads }
 import ./rule_set { RuleSet }
 import ./sketches { game_of, push_of, sketch, turn_of }
-import ./visits { crossroads }
 
 fn chosen_turn(game: Game, depth: Int, seed: Int) -> Turn {
   push = best_push(game, depth, seed) else panic("the search found no push")

@@ -2,11 +2,12 @@ import random
 import test_tabs { BrowserTab, TestColor, becomes_true, css, wait }
 import ./bout { Bout }
 import ./head_start { HeadStart }
+import ./known_games { won_by_gold }
 import ./rule_set { RuleSet }
 import ./sketches { cell_named }
 import ./visits {
-  advice_on, forecast_on, headline, listing_foreseen, open_game, past, record_of, square,
-  start_push,
+  advice_on, calm_device, forecast_on, headline, listing_foreseen, open_game, past, record_of,
+  square, start_push,
 }
 
 with test_tabs
@@ -65,9 +66,7 @@ test "a boulder can be picked and pushed on the planet itself" {
 }
 
 fn open_calm_game() -> BrowserTab {
-  tab = open_game(rules: :rough)
-  tab.set_reduced_motion(true)
-  tab.reload()
+  tab = open_game(rules: :rough, device: calm_device)
   wait(250ms)
   tab
 }
@@ -265,8 +264,7 @@ test "with reduced motion the planet keeps still between pushes, but still shows
 }
 
 test "with reduced motion the planet doesn't swing round to a boulder that's picked" {
-  tab = open_game()
-  tab.set_reduced_motion(true)
+  tab = open_game(device: calm_device)
   face(tab, "F3")
   tab.click(square("C2"))
   wait(300ms)
@@ -298,8 +296,7 @@ test "the planet turns to a shove that's considered on the map, but not under a 
 }
 
 test "with reduced motion, the picture cuts to a shove with both boulders in their new places" {
-  tab = open_game(rules: :rough)
-  tab.set_reduced_motion(true)
+  tab = open_game(rules: :rough, device: calm_device)
   start_push(tab, "A2-B2")
   wait(300ms)
   first = colors_across(tab)
@@ -325,9 +322,7 @@ test "a boulder that's lost is in orbit, and one that was never dealt isn't" {
   // Teal loses a 1, whose orbit is behind the planet, and then the 2 that would cover part of the
   // ring.
   pushes = "E3-E2 B2-B3"
-  tab = open_game(pushes: pushes, head_start: head_start)
-  tab.set_reduced_motion(true)
-  tab.reload()
+  tab = open_game(pushes: pushes, head_start: head_start, device: calm_device)
   wait(1s)
 
   // This scene has all fourteen, so it shows where the missing ones would be.
@@ -345,15 +340,12 @@ test "a boulder that's lost is in orbit, and one that was never dealt isn't" {
 
 test "a boulder that's at risk trembles, but not once the game is over" {
   set_time_limit(120s)
-  (pushes, name, trembles) =
-    each(("E3-E2 D4-D5", "A3", true), ("E4-E5 B2-B1 E5-S B1-C1 E2-E3 D4-D3", "A2", false))
+  (pushes, name, trembles) = each(("E3-E2 D4-D5", "A3", true), (won_by_gold, "A2", false))
   planet = Bout.replay(record_of(pushes, :friend)).game.planet
   expect planet.is_at_risk(cell_named(name))
 
   // Reduced motion opens on a known view, and a pointer that's held down then keeps it still.
-  tab = open_game(pushes: pushes)
-  tab.set_reduced_motion(true)
-  tab.reload()
+  tab = open_game(pushes: pushes, device: calm_device)
   wait(1s)
   point(tab, 0.0, 0.0)
   tab.pointer_down()

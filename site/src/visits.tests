@@ -5,7 +5,7 @@
 //     3   t1  t1  t1  g1  g1  g1
 //     4       t2      t3  g2  t2
 import json
-import test_tabs { BrowserTab, css, open_blank_tab, wait }
+import test_tabs { BrowserTab, becomes_true, css, open_blank_tab, wait }
 import ./bout { Record, Setup }
 import ./head_start { HeadStart }
 import ./pile { Side }
@@ -13,8 +13,14 @@ import ./rival { Rival }
 import ./rule_set { RuleSet }
 import ./sketches { cell_named, push_of }
 
-// After these pushes, Teal's best one is different at each depth from 1 to 6.
-pub const crossroads = "E2-E1 A3-B3 C2-C3 B2-A2 E1-N D4-D3 F3-F4 A2-F2 A2-A1 F2-A2 N-D1"
+// What a tab opens on. It's otherwise 1280 by 800, with a mouse.
+pub data Device {
+  size: (Int, Int)? = none,
+  has_touch_screen: Bool = false,
+  reduces_motion: Bool = false,
+}
+
+pub const calm_device = Device { reduces_motion: true }
 
 // A saved game that has these pushes, such as "A2-A1 D4-D5".
 pub fn record_of(
@@ -34,19 +40,34 @@ pub fn open_game(
   rules: RuleSet = :classic,
   head_start: HeadStart = :even,
   first: Side = :gold,
+  device: Device = Device {},
 ) -> BrowserTab {
-  open_saved(
-    json.encode(record_of(pushes, rival, rules: rules, head_start: head_start, first: first))
-  )
+  record = record_of(pushes, rival, rules: rules, head_start: head_start, first: first)
+  open_saved(json.encode(record), device: device)
 }
 
 // This saves where earlier versions did, since a blank tab can't write to `:unsent`.
-pub fn open_saved(text: Str?) -> BrowserTab {
+pub fn open_saved(text: Str?, device: Device = Device {}) -> BrowserTab {
   tab = open_blank_tab()
   tab.store(:local, "game", text)
+  load_page(tab, device)
+  tab
+}
+
+// It shares the first tab's storage.
+pub fn open_second_tab() -> BrowserTab {
+  tab = open_blank_tab()
+  load_page(tab, Device {})
+  tab
+}
+
+// Every frame has to be painted, so a test is quicker with few.
+fn load_page(tab: BrowserTab, device: Device) {
+  if device.size is some((width, height)) { tab.resize(width, height) }
+  if device.has_touch_screen { tab.add_touch_screen() }
+  if device.reduces_motion { tab.set_reduced_motion(true) }
   tab.set_frame_rate(4)
   tab.visit("/")
-  tab
 }
 
 pub fn square(name: Str) -> Text { css("#cell-{cell_named(name)}") }
@@ -70,6 +91,12 @@ pub fn rules_on(tab: BrowserTab) -> Text { tab.texts(css(".rule-set")).join("") 
 pub fn scores(tab: BrowserTab) -> Text { tab.texts(css(".score")).join(", ") }
 
 pub fn past(tab: BrowserTab) -> List<Text> { tab.texts(css(".past li")) }
+
+// Waits until the page lists this many pushes, and gives the latest.
+pub fn push_number(tab: BrowserTab, number: Int) -> Text {
+  expect becomes_true(10s, () => past(tab).size == number)
+  past(tab)[0]
+}
 
 pub fn advice_on(tab: BrowserTab) -> Text { tab.texts(css(".advice")).join("") }
 
