@@ -110,6 +110,9 @@ async function openTab(browser, url, landmark) {
 
     point: selector => tab.run(`${all(selector)}[0].dispatchEvent(new PointerEvent("pointerenter"))`),
 
+    // Painting the planet would take most of a script's time, and no two pictures would be alike.
+    stopPainting: () => tab.run("window.requestAnimationFrame = () => 0"),
+
     async push(route) {
       for (const name of route.split("-")) await tab.click(square(name))
     },

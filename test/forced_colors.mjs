@@ -44,7 +44,7 @@ const differ = async (tab, pictures, leastGap = 64) =>
 
 async function openStill(open) {
   const tab = await open()
-  await tab.run("window.requestAnimationFrame = () => 0")
+  await tab.stopPainting()
   return tab
 }
 

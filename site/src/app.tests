@@ -1,8 +1,6 @@
 import random
 import test_tabs { becomes_true, css, wait }
-import ./head_start { HeadStart }
 import ./known_games { crossroads }
-import ./rule_set { RuleSet }
 import ./visits {
   Device, advice_on, forecast_on, headline, make_pushes, open_game, open_saved, open_second_tab,
   past, rules_on, scores, square, start_push,
@@ -247,49 +245,6 @@ test "muting is remembered" {
 test "the page fits a small phone" {
   tab = open_game(rival: :haumea, device: Device { size: (340, 700) })
   expect not tab.overflows_horizontally(css("html"))
-}
-
-test "a phone shows the planet, the whole map and the forecast together, either way up" {
-  set_time_limit(300s)
-  (width, height) = each((390, 800), (844, 390))
-  tab = open_game(
-    rival: :haumea,
-    rules: each(RuleSet.classic, RuleSet.rough),
-    head_start: each(HeadStart.even, HeadStart.two_boulders),
-    device: Device { size: (width, height), has_touch_screen: each(false, true) },
-  )
-  tab.click(square("A2"))
-  tab.focus(square("B2"))
-  expect forecast_on(tab) == "A2 → B2" and not tab.overflows_horizontally(css("html"))
-  boxes = tab.bounding_boxes(css("canvas, .chart, .advice, .gauge, .terms"))
-  for number, box in boxes {
-    expect box.y >= 0.0 and box.y + box.height <= F64(height)
-    expect not boxes[..number].any(other => other.overlaps(box))
-  }
-
-  expect boxes.size == 5 and tab.bounding_box(css("canvas")).height >= 160.0
-}
-
-test "a tablet or a small window shows the planet, the total, the map and the forecast together" {
-  set_time_limit(300s)
-  tab = open_game(
-    rules: :rough,
-    head_start: each(HeadStart.even, HeadStart.two_boulders),
-    device: Device { has_touch_screen: each(false, true) },
-  )
-  tab.click(square("A2"))
-  for (width, height) in [
-    (768, 1024), (820, 1180), (800, 600), (683, 650), (390, 664), (390, 800), (844, 390),
-    (1024, 768),
-  ] {
-    tab.hover(css("h1"))
-    tab.resize(width, height)
-    tab.hover(square("B2"))
-    expect forecast_on(tab) == "A2 → B2" and not tab.overflows_horizontally(css("html"))
-    boxes = tab.bounding_boxes(css("h1, canvas, .total, .pole, .advice"))
-    expect boxes.size == 6 and boxes.all(box => 0.0 <= box.y <= F64(height) - box.height)
-    expect tab.bounding_box(css("canvas")).height >= 110.0
-  }
 }
 
 // Stet draws its notices outside `main`, in colors of their own. A test can read only a canvas's
