@@ -29,7 +29,7 @@ export async function withGame(record, worker, use) {
   try {
     const first = await openTab(browser, `${address}/egg.svg`, "svg")
     await first.run(`localStorage.game = ${JSON.stringify(JSON.stringify(record))}`)
-    return await use(() => openTab(browser, address, ".chart"))
+    return await use(script => openTab(browser, address, ".chart", script))
   } finally {
     await browser.close()
     server.closeAllConnections()
@@ -81,9 +81,9 @@ function launch() {
   return { send, close }
 }
 
-// Each tab has a window of its own, so that none is hidden.
-async function openTab(browser, url, landmark) {
-  const { targetId } = await browser.send("Target.createTarget", { url, newWindow: true })
+// Each tab has a window of its own, so that none is hidden. Any `script` runs before the page's.
+async function openTab(browser, url, landmark, script = "") {
+  const { targetId } = await browser.send("Target.createTarget", { url: "about:blank", newWindow: true })
   const { sessionId } = await browser.send("Target.attachToTarget", { targetId, flatten: true })
   const all = selector => `[...document.querySelectorAll(${JSON.stringify(selector)})]`
   const tab = {
@@ -122,6 +122,9 @@ async function openTab(browser, url, landmark) {
   }
 
   await tab.resize(1280, 800)
+  await tab.send("Page.enable")
+  await tab.send("Page.addScriptToEvaluateOnNewDocument", { source: script })
+  await tab.send("Page.navigate", { url })
   await tab.waitFor(landmark)
   return tab
 }

@@ -2,20 +2,10 @@
 // With no worker, a tab hears nothing while it searches. A new game from another tab outlasts that.
 import assert from "node:assert/strict"
 import { setTimeout as sleep } from "node:timers/promises"
-import { recordOf, withGame } from "./chromium.mjs"
+import { withGame } from "./chromium.mjs"
+import { longestSearch, stuckUnderClassic } from "./long_thoughts.mjs"
 
-const stuck = recordOf(
-  { seed: 20237, rival: "haumea", rules: "classic" },
-  "B3-B2 E3-E2 C3-D3 F3-A3 B2-C2 B4-A4 B2-B1 D2-C2 D3-D2 D3-D2 B1-B2 E4-E5 C4-C3 F2-F1 C3-B3 A3-A2",
-)
-
-// Haumea's search here is about as long as any.
-const hard = recordOf(
-  { seed: 705, rival: "haumea", rules: "rough" },
-  "B2-B1 E3-D3 B3-A3 F3-F4 B4-B3 E2-F2 A3-A2 A3-A2 B1-C1 C2-C1 D3-D2 E4-E5 D2-D1 E5-S C4-C5",
-)
-
-const pushOn = tab => tab.push("B2-B3")
+const pushOn = tab => tab.push(stuckUnderClassic.push)
 const awaitReply = tab => tab.waitFor(".past li:nth-child(16)")
 
 async function showsNewGame(tab) {
@@ -24,7 +14,11 @@ async function showsNewGame(tab) {
   assert.deepEqual(await tab.texts(".scores h2"), ["Gold to push"])
 }
 
-const trials = [[stuck, 1, pushOn], [stuck, 20, pushOn], [hard, 4, awaitReply]]
+const trials = [
+  [stuckUnderClassic.record, 1, pushOn],
+  [stuckUnderClassic.record, 20, pushOn],
+  [longestSearch, 4, awaitReply],
+]
 
 for (const [record, slowdown, begin] of trials) {
   await withGame(record, "missing", async open => {
