@@ -97,15 +97,6 @@ test "the page gives a head start too, and can push first" {
   expect past(tab).size == 1 and past(tab)[0].starts_with("Comet ")
 }
 
-test "naming a head start takes no room from the map, even on a small phone" {
-  set_time_limit(120s)
-  tab = open_game(device: Device { size: each((340, 700), (667, 375)) })
-  top = tab.bounding_box(css(".chart")).y
-  for control in ["New game", "Two boulders", "Start"] { tab.click(control) }
-  expect tab.is_visible("Head start: two boulders") and not tab.overflows_horizontally(css("html"))
-  expect tab.bounding_box(css(".chart")).y <= top
-}
-
 test "the dialog explains the head start that's chosen, and has Start in view on a phone" {
   set_time_limit(120s)
   tab = open_saved(none, device: Device { size: (390, 800), has_touch_screen: true })

@@ -163,6 +163,13 @@ test "with Gold stuck, it wins with its third push under Classic and its second 
   expect game.standing == :won(:teal)
 }
 
+test "at the crossroads, the push shows how far the search looked" {
+  set_time_limit(120s)
+  game = game_after(1, :classic, crossroads)
+  expect [1, 2, 3, 4, 5, 6].filter_map(depth => best_push(game, depth, 12))
+    == ["A2-A1", "B4-A4", "B4-B5", "A2-F2", "A2-A3", "B3-B4"].map(push_of)
+}
+
 // The best push here is different at each depth.
 test "with too small an allowance, it makes the push of the last search that it finished" {
   set_time_limit(120s)
