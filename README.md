@@ -1,45 +1,36 @@
 # King of the Spinning Egg
 
-A strategy game on a dwarf planet, drawn on a 2D canvas. Push your boulders toward the poles and the
-planet spins faster, stretches, and flings off whatever is left near its tips. The last side with
-three boulders aboard wins. Play the page, at one of three strengths, or a friend at the same screen,
-by Classic or Rough rules, and with a head start for Gold if the sides are unequal.
+This is a strategy game for one or two people, played in a browser. Gold and Teal take turns pushing
+boulders over a dwarf planet. Moving weight toward the poles makes the planet spin faster, so that it
+stretches and flings off whatever is left near its tips. The last side with three boulders aboard
+wins. You can play against the page, at one of three strengths, or against a friend at the same screen.
 
-Click a boulder and then a lit cell, on the planet or on the flat map. Each lit cell on the map shows
-the total that the push would end on, and the boulders that each side would lose. Drag the planet to
-look round it. Another click on the same spot of the planet, within half a second of the last, does
-nothing. On the map, the arrow keys move and Enter picks. U undoes, H gives a hint, N starts a new
-game and ? shows the rules. After a hint on the map, Enter makes its push.
+## Running it
 
-Once a boulder is picked, the map tags each of its shoves, and both map and planet show where the
-other boulder would land. On the planet that's a ghost with the cell's name, which hangs over the
-horizon if the cell is round the back. The planet turns to a shove as it's made, and to one that's
-pointed at on the map or by a hint.
+You need the Stet toolchain and Node 22.15 or later. Run this in the project's folder, and then open
+http://127.0.0.1:8080.
 
-The game is kept in the browser from its first push, or from when you start a new one, even through a
-crash. Until a game has first been kept, tabs may show different deals. After that, every tab shows the
-same game. A hidden tab is silent, and a save that can't be read gives a new game.
+    stet run --watch
 
-A rival's reply never undoes what a person did, in any tab. A tab looks at the kept game again before
-it replies, and follows it if it has moved on. A person's last push, Undo or new game is also kept
-under a key of its own, so a reply that's saved too late to have seen it doesn't count.
+Stet's pages are experimental, and this one has been tried only in Chromium.
 
-The planet, the total, the whole map and the forecast are in view together on a phone, a tablet or in
-a window, from 360x640 upright and 683x360 on its side. The planet gets the room that the rest leave.
+## Your first push
 
-In a high-contrast theme, boulders keep their sides' colors and shapes, and the rest of the map is drawn
-in the theme's. Ground where only stacks hold is dotted, and where nothing holds it's hatched. The
-picked cell is filled, a lit one has a thick border, and a hint's has a double one.
+On a first visit you are Gold, your rival is Comet, and it's your push. The page shows the planet and
+a flat map of the same cells. The number on a boulder is its weight, and the small number in a cell's
+corner is its distance from the axis. The deal is random, but these steps work on every one.
 
-With reduced motion, the planet doesn't spin, and the picture cuts straight to each pick, push and wave.
+1. Find the two tips on the map, B3 and E3. One of them has a gold 1. Click it, and the four cells
+   around it light up.
+2. Point at the lit cell just above it. If your boulder is on E3, the page gives this forecast. If
+   it's on B3, the forecast starts with "B3 → B2" instead.
 
-    stet run --watch    # serves the page
-    stet prove          # proves the claims
-    stet test           # runs the tests, which need Node 22.15 or later and Chromium
-    stet test --scripts # also runs those in test/
-    stet release        # writes the site to site/dist
+   > E3 → E2 flings off nothing. The total ends on 181, which is Drifting.
 
-It's written in Stet, whose pages are experimental. It has been tried only in Chromium.
+3. Click that cell to make the push. The total falls from 184 to 181, because a weight of 1 has come
+   two steps nearer the axis, and 1 ice has boiled off. Comet then replies.
+
+Your boulder is now off the tip. Once the total falls below 175, a loose boulder on a tip flies off.
 
 ## The rules
 
@@ -74,11 +65,6 @@ There are two sets. These are **Classic**.
 5. **Fast boil.** A push that starts with the total below 100 boils off 2 ice, or all that's left if
    that's less.
 
-A first visit gets Rough, and a game that was saved before there was a choice is Classic. The new
-game's dialog starts on the present game's rules, and Play again keeps them. They stay with a game
-through a reload, Undo and a second tab. Rivals and hints play by them, and the quickest win is the
-one with the fewest pushes, however much ice those boil off.
-
 **A head start for Gold** goes with any rival, either set of rules and either side pushing first.
 
 | Head start | Teal starts without | Ice | Total |
@@ -92,23 +78,58 @@ never there, so they don't show as lost, beside Teal's score or in orbit. Pushes
 are the same, and a side is still out below three. Two boulders has extra ice so that nothing is over
 the limit before the first push.
 
-A head start is worth less when Teal pushes first. Both total 175, the very edge of the band, so
-whoever starts can pull in their own tip boulder and fling the other's. The figures are under "What's
-only tested".
+**The rivals** always play Teal. Pebble looks one push ahead, Comet three and Haumea five, and a hint
+looks four. They all play by the game's rules, and the quickest win is the one with the fewest pushes,
+however much ice those boil off.
 
-A first visit has None, and so has a game that was saved before there was a choice. A head start is
-kept just as the rules are, and the page names it beside them.
-
-**How far the page looks.** Pebble looks one push ahead, Comet three, a hint four and Haumea five. A
-search does the first three in full, and then starts again one push deeper each time. It stops short
-in just two cases, and neither depends on the clock.
+A search does the first three pushes in full, and then starts again one push deeper each time. It
+stops short in just two cases, and neither depends on the clock.
 
 - It has found a win that it can force. Looking further couldn't find a quicker one.
 - It has tried 600,000 pushes in all, which it checks whenever a line has three or more to go. It then
   gives up the depth that it's on, and makes the best push of the depth before.
 
-No reply or hint should take over five seconds. A worker gets one second to start, and if it hasn't,
-the page does that search itself.
+No reply or hint should take over five seconds. The search runs in a worker, which gets one second to
+start. If it hasn't started by then, the page does that search itself.
+
+## Using the page
+
+**Pushing.** Click a boulder and then a lit cell, on the planet or on the map. Each lit cell on the map
+shows the total that the push would end on, and the boulders that each side would lose. Drag the
+planet to look round it. Another click on the same spot of the planet, within half a second of the
+last, does nothing.
+
+**Shoves.** Once a boulder is picked, the map tags each of its shoves, and both map and planet show
+where the other boulder would land. On the planet that's a ghost with the cell's name, which hangs over
+the horizon if the cell is round the back. The planet turns to a shove as it's made, and to one that's
+pointed at on the map or by a hint.
+
+**Keys.** On the map, the arrow keys move and Enter picks. U undoes, H gives a hint, N starts a new
+game and ? shows the rules. After a hint on the map, Enter makes its push.
+
+**New games.** A first visit gets Rough, with no head start. The new game's dialog starts on the
+present game's rival, rules, head start and first side, and Play again keeps them all. The page names
+any head start beside the rules.
+
+**Keeping a game.** The game is kept in the browser from its first push, or from when you start a new
+one, even through a crash. Its rules and head start stay with it through a reload, Undo and a second
+tab. A game that was saved before there was a choice of those is Classic, with no head start, and a
+save that can't be read gives a new game.
+
+**Several tabs.** Until a game has first been kept, tabs may show different deals. After that, every
+tab shows the same game, and a hidden one is silent. A rival's reply never undoes a person's push, Undo
+or new game, in any tab.
+
+**Screens.** The planet, the total, the whole map and the forecast are in view together on a phone, on
+a tablet or in a window, from 360x640 upright and 683x360 on its side. The planet gets the room that
+the rest leave.
+
+**Reduced motion.** With this setting, the planet doesn't spin, and the picture cuts straight to each
+pick, push and wave.
+
+**High contrast.** In such a theme, boulders keep their sides' colors and shapes, and the rest of the
+map is drawn in the theme's. Ground where only stacks hold is dotted, and where nothing holds it's
+hatched. The picked cell is filled, a lit one has a thick border, and a hint's has a double one.
 
 ## What's proved
 
@@ -185,48 +206,75 @@ side's boulders.
 - That the chosen side pushes first, and that an old save opens on the same deal, with no head
   start, and as Classic if it names no rules. One whole Classic game between two Comets is checked
   against the version before Rough.
-- That Comet beats Pebble. The rest was measured by hand. Under Rough, in wins, losses and draws,
-  Comet went 142-44-14 against Pebble, and Haumea 25-4-1 against Pebble and 39-16-5 against Comet.
-- How long Haumea thinks. It played 1,000 games as JavaScript, under both sets of rules, against a
-  Gold that pushed at random or as Pebble does. Of its 14,463 searches, half took under 0.1 seconds,
-  and just 6 reached the 600,000, each of which looked four ahead. The 14 slowest were then timed on
-  the page, in Chromium on four cores, with and without a worker. They took from 2 seconds up, and
-  **the slowest reply took 3.5 seconds.** A worker's script that never arrives adds one more.
-  slow/longest_thoughts.mjs times four of them again.
-- What a head start is worth was measured by hand too. These are Pebble's wins, losses and draws as
-  Gold, in 100 games against Comet.
-
-  | Rules, and who starts | None | One boulder | Two boulders |
-  |-|-|-|-|
-  | Classic, Gold | 14-83-3 | 33-48-19 | 48-32-20 |
-  | Classic, Teal | 9-89-2 | 7-86-7 | 10-85-5 |
-  | Rough, Gold | 14-78-8 | 40-48-12 | 68-26-6 |
-  | Rough, Teal | 13-79-8 | 31-61-8 | 32-58-10 |
-
-- How the search scores an unfinished game, including boulders of its own that a later wave would take.
+- That Comet beats Pebble, and how the search scores an unfinished game, including boulders of its own
+  that a later wave would take.
 - That the page searches when it's its turn, to its rival's depth, or four pushes ahead for a hint.
-- That it plays on if its worker fails, or hasn't started in a second, and that a game outlasts a
-  crash. That test uses a stand-in, and a real crash has been tried only by hand.
-- All that the page shows and does: the map, gauge, forecasts, pointer, keys and hints, when it saves
-  and undoes, two tabs on one game, that a late reply undoes nothing, the layout at some 200 sizes,
-  forced colors, and keeping the planet still for reduced motion. So is that the dialog and Play again
-  pass on a head start, and that its missing boulders don't show as lost. The canvas is checked at a
-  few pixels and by its geometry. The sounds aren't tested.
+- That Haumea replies within five seconds in two long games, and that the page plays on if its worker
+  fails or is late.
+- That a game outlasts a crash. That test uses a stand-in, and a real crash has been tried only by hand.
+- All that the page shows and does, including the first push above and everything under "Using the
+  page". That covers the map, the gauge, forecasts and hints, when it saves and undoes, the layout at
+  some 200 sizes, and that a head start's missing boulders don't show as lost. The canvas is checked at
+  a few pixels and by its geometry. The sounds aren't tested.
 
 ## The code
 
-It's all in site/src. The scripts in test/ and slow/ play the built site in Chromium.
+    stet prove          # proves the claims
+    stet test           # runs the tests, which also need Chromium
+    stet test --scripts # also runs the scripts in test/
+    stet release        # writes the site to site/dist
+
+These files are in site/src. A view's styles and a subject's tests are beside it, under the same name.
 
 | Files | What they have |
 |-|-|
-| rule_set, grid, spin, pile, planet, game, ending, gridlock | The rules and their claims |
-| opening, head_start, bout, rival, search | The deal and its odds, a game's record, and the page's play |
-| proofs/ | Lemmas for the search's claims, and the terms in which its work is counted |
-| play, background | The page's state, and its worker |
-| app, stage, chart, gauge, scores, commentary, new_game, rules, words, sound | What's shown and heard |
+| rule_set, grid, spin, pile, planet, game | The rules and their claims |
+| opening, head_start | The deal |
+| bout, rival | One game with its record and Undo, and who plays each side |
+| search, background | The search for a push, and running it in a worker or on the page |
+| proofs/ | Spec functions, lemmas and theorems for game, opening and search |
+| play | The game that's on the page, and the rival's reply |
+| keeping | Saving the game, and why a reply never undoes what a person did |
+| picking, playout | The push that's being considered, and the one that's being shown |
+| app, stage, chart, gauge, scores, commentary, ending | The page, and its planet, map and other parts |
+| new_game, how_to_play | The two dialogs |
+| words, sound | What's said and heard |
 | picture/ | The planet's geometry, motion and paint |
-| sketches.tests, visits.tests | Helpers for tests |
+| hints.tests, layout.tests | Tests of subjects that span several files |
+| visits.tests, sketches.tests, known_games.tests | Helpers that open tabs, write planets as text, and name games |
 
-The page uses Stet's look, icons, dialog, shortcuts and gestures. It leaves out extra/undo, because a
-game is saved as its pushes, and playing fewer of them back gives an Undo that outlasts a reload. It
-leaves out gestures' `Taps`, whose double click is shorter than half a second, and ends at two clicks.
+site/layouts.css names the layouts and says when each applies, and site/style.css has the colors and
+the frame. The scripts in test/ and slow/ play the built site in Chromium. Those in slow/ need an idle
+machine, so run them by hand, as in `stet build && SITE=site/tmp/site slow/longest_thoughts.mjs`.
+
+The page uses Stet's look, icons, dialog, shortcuts and gestures, and Tailwind only to name its layouts.
+It leaves out extra/undo, because a game is saved as its pushes, and playing fewer of them back gives an
+Undo that outlasts a reload. It leaves out gestures' `Taps`, whose double click is shorter than half a
+second, and ends at two clicks.
+
+## Measurements
+
+These were all made by hand.
+
+**How strong the rivals are.** Under Rough, in wins, losses and draws, Comet went 142-44-14 against
+Pebble, and Haumea 25-4-1 against Pebble and 39-16-5 against Comet.
+
+**What a head start is worth.** These are Pebble's wins, losses and draws as Gold, in 100 games against
+Comet.
+
+| Rules, and who starts | None | One boulder | Two boulders |
+|-|-|-|-|
+| Classic, Gold | 14-83-3 | 33-48-19 | 48-32-20 |
+| Classic, Teal | 9-89-2 | 7-86-7 | 10-85-5 |
+| Rough, Gold | 14-78-8 | 40-48-12 | 68-26-6 |
+| Rough, Teal | 13-79-8 | 31-61-8 | 32-58-10 |
+
+A head start is worth less when Teal pushes first. Both total 175, the very edge of the band, so
+whoever starts can pull in their own tip boulder and fling the other's.
+
+**How long Haumea thinks.** It played 1,000 games as JavaScript, under both sets of rules, against a
+Gold that pushed at random or as Pebble does. Of its 14,463 searches, half took under 0.1 seconds, and
+just 6 reached the 600,000, each of which looked four ahead. The 14 slowest were then timed on the
+page, in Chromium on four cores, with and without a worker. They took from 2 to 3.5 seconds, and a
+worker's script that never arrives adds one more. slow/longest_thoughts.mjs times four of them again.
+On a slower day those took from 3 to 5 seconds, and up to 5.7 when the script never arrived.

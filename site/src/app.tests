@@ -1,9 +1,22 @@
-import test_tabs { becomes_true, wait }
-import ./visits { headline, open_game, past }
+import test_tabs { becomes_true, css, wait }
+import ./visits { advice_on, headline, open_game, open_saved, past, push_number, scores, square }
 
 with test_tabs
 
 const style_sheet: Str = embed "../style.css"
+
+test "a first visit can make README.md's first push" {
+  tab = open_saved(none)
+  expect scores(tab) == "You 7 aboard, Comet 7 aboard" and headline(tab) == "Your push"
+  column = if tab.name_of(square("E3")).contains("gold 1") { "E" } else { "B" }
+  tab.click(square("{column}3"))
+  expect tab.count(css(".target")) == 4 and tab.has_text(css(".total"), "Total 184 ")
+  tab.hover(square("{column}2"))
+  expect advice_on(tab)
+    == "{column}3 → {column}2 flings off nothing. The total ends on 181, which is Drifting."
+  tab.click(square("{column}2"))
+  expect tab.has_text(css(".total"), "Total 181 ") and push_number(tab, 2).starts_with("Comet ")
+}
 
 test "the shortcuts work, but not from behind the rules" {
   tab = open_game(pushes: "E3-E2")

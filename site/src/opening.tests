@@ -1,4 +1,4 @@
-import ./sketches { sketch }
+import ./sketches { push_of, sketch }
 
 test "both sides start on equal ground, with a total of 184" (
   seed: Int,
@@ -50,4 +50,14 @@ test "a head start takes off just Teal's 3 and its innermost 2, and nothing else
     aboard = game.planet.patches.flat_map(patch => patch.pile.boulders()).sorted_by(it => it.id)
     expect aboard == Side.all.flat_map(side => boulders_of(side, head_start))
   }
+}
+
+test "README.md's first push works on every deal" (seed: Int) {
+  game = deal(seed, :gold, :rough)
+  [push] = ["B3-B2", "E3-E2"].map(push_of).filter(it => game.pushes().has(it))
+    else panic("Gold has just one tip")
+  expect game.planet.pile(push.from).weight() == 1
+  expect game.pushes().count(it => it.from == push.from) == 4
+  turn = game.turn(push) else panic("a listed push is allowed")
+  expect turn.shove is none and turn.waves.is_empty() and turn.after.planet.total() == 181
 }
