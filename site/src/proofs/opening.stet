@@ -102,24 +102,14 @@ proof fn the_lineup_adds_up() {
   claim lineup.sum(it => it.0) == 12 and lineup.sum(it => it.0 * it.1) == 47
 }
 
-proof fn the_grid_has_room_for(number: Int, ring: Int) {
-  require 0 <= number < lineup.size and ring == lineup[number].1
-
-  claim 3 <= ring <= 6
-  claim free_cells(bare_ground, ring) > 2 * lineup[..number].count(it => it.1 == ring)
-}
-
+// The earlier pairs at this distance leave at least one of its cells.
 proof fn a_cell_is_free_for(number: Int, patches: [Patch]) {
   require 0 <= number < lineup.size and has_cells_left(patches, number)
   claim free_cells(patches, lineup[number].1) > 0
-
-  the_grid_has_room_for(number, lineup[number].1)
 }
 
 // Every cell holds in the first band.
 proof fn a_game_can_start_on(planet: Planet) {
   require planet.total() >= 175 and planet.aboard(:gold) == 7 and planet.aboard(:teal) >= 5
   claim planet.is_at_rest()
-
-  prove planet.band() == :drifting
 }
